@@ -1,0 +1,62 @@
+// Exact geometry on the integer drawing grid. Nothing here rounds or overflows.
+
+// A place on the drawing grid.
+pub data Spot { x: i32, y: i32 }
+
+// A straight line that includes both of its ends.
+pub data Segment { from: Spot, to: Spot }
+
+// An upright rectangle that includes its border.
+pub data Bounds { min_x: i32, min_y: i32, max_x: i32, max_y: i32 }
+
+pub fn Segment.bounds(self) -> Bounds {
+  Bounds {
+    min_x: min(@from.x, @to.x),
+    min_y: min(@from.y, @to.y),
+    max_x: max(@from.x, @to.x),
+    max_y: max(@from.y, @to.y),
+  }
+}
+
+pub fn Bounds.overlaps(self, other: Bounds) -> Bool {
+  // A search can't predict these, so `&` saves it three branches.
+  (@min_x <= other.max_x)
+    & (other.min_x <= @max_x)
+    & (@min_y <= other.max_y)
+    & (other.min_y <= @max_y)
+}
+
+// Positive on one side of the segment's line, negative on the other, and zero on the line.
+fn Segment.side_of(self, spot: Spot) -> i128 {
+  i128(Int(@to.x) - @from.x) * i128(Int(spot.y) - @from.y)
+    - i128(Int(@to.y) - @from.y) * i128(Int(spot.x) - @from.x)
+}
+
+fn Segment.is_to_one_side_of(self, line: Segment) -> Bool {
+  (first, second) = (line.side_of(@from), line.side_of(@to))
+  (first > 0 and second > 0) or (first < 0 and second < 0)
+}
+
+// Whether two segments cross or touch.
+pub fn meet(a: Segment, b: Segment) -> Bool {
+  a.bounds().overlaps(b.bounds()) and not a.is_to_one_side_of(b) and not b.is_to_one_side_of(a)
+}
+
+// Whether `second`, which starts where `first` ends, runs back along it.
+pub fn doubles_back(first: Segment, second: Segment) -> Bool {
+  first.side_of(second.to) == 0
+    and (is_reversed(first.from.x, first.to.x, second.to.x)
+      or is_reversed(first.from.y, first.to.y, second.to.y))
+}
+
+fn is_reversed(start: i32, turn: i32, end: i32) -> Bool {
+  (start < turn and end < turn) or (start > turn and end > turn)
+}
+
+// Whether two edges of outlines can't both be drawn. They may only meet where one ends and the
+// other starts. Two loops that share a point still clash, since two edges start there.
+pub fn clash(a: Segment, b: Segment) -> Bool {
+  if a.to == b.from { return doubles_back(a, b) }
+  if b.to == a.from { return doubles_back(b, a) }
+  meet(a, b)
+}

@@ -1,0 +1,42 @@
+import ./plain
+
+fn segment(x0: i32, y0: i32, x1: i32, y1: i32) -> Segment {
+  Segment { from: Spot { x: x0, y: y0 }, to: Spot { x: x1, y: y1 } }
+}
+
+// Every segment on a grid of 4 by 4 spots, including those that are just a dot.
+fn small_segments() -> List<Segment> {
+  List.filled_by(256, n => segment(i32(n % 4), i32(n / 4 % 4), i32(n / 16 % 4), i32(n / 64)))
+}
+
+test "small segments meet when the plain version finds a shared point" {
+  segments = small_segments()
+  for a in segments {
+    for b in segments { expect meet(a, b) == plain.share_a_point(a, b) }
+  }
+}
+
+test "any segments meet when the plain version finds a shared point" (a: Segment, b: Segment) {
+  expect meet(a, b) == plain.share_a_point(a, b)
+}
+
+test "edges that follow each other clash only if they overlap" {
+  edges = small_segments().filter(edge => edge.from != edge.to)
+  for a in edges {
+    for b in edges.filter(edge => edge.from == a.to) {
+      expect clash(a, b) == plain.overlap_at_joint(a, b) and clash(b, a) == clash(a, b)
+    }
+  }
+}
+
+test "edges that start or end together clash" {
+  expect clash(segment(0, 0, 5, 0), segment(0, 0, 0, 5))
+  expect clash(segment(5, 0, 0, 0), segment(0, 5, 0, 0))
+}
+
+test "a miss by a hair is seen across the whole grid" {
+  (low, high) = (i32.min_value(), i32.max_value())
+  diagonal = segment(low, low, high, high - 1)
+  expect not meet(diagonal, segment(high - 1, high - 1, low, high))
+  expect meet(diagonal, segment(high - 1, high - 2, low, high))
+}

@@ -1,0 +1,37 @@
+// Slow, plain geometry for the tests. It calls none of the library's code.
+
+import ./geometry { Segment, Spot }
+
+data Step { x: i128, y: i128 }
+
+fn step(from: Spot, to: Spot) -> Step {
+  Step { x: i128(to.x) - i128(from.x), y: i128(to.y) - i128(from.y) }
+}
+
+fn cross(a: Step, b: Step) -> i128 { a.x * b.y - a.y * b.x }
+
+fn lies_on(spot: Spot, segment: Segment) -> Bool {
+  (a, b) = (step(spot, segment.from), step(spot, segment.to))
+  cross(a, b) == 0 and a.x * b.x + a.y * b.y <= 0
+}
+
+fn is_from_zero_to_one(numerator: i128, denominator: i128) -> Bool {
+  0 <= numerator <= denominator or denominator <= numerator <= 0
+}
+
+// Solves for how far along each segment their lines cross.
+pub fn share_a_point(a: Segment, b: Segment) -> Bool {
+  (along_a, along_b, gap) = (step(a.from, a.to), step(b.from, b.to), step(a.from, b.from))
+  denominator = cross(along_a, along_b)
+  if denominator == 0 {
+    return lies_on(a.from, b) or lies_on(a.to, b) or lies_on(b.from, a) or lies_on(b.to, a)
+  }
+
+  is_from_zero_to_one(cross(gap, along_b), denominator)
+    and is_from_zero_to_one(cross(gap, along_a), denominator)
+}
+
+// Whether two edges share more than the point where `first` ends and `second` starts.
+pub fn overlap_at_joint(first: Segment, second: Segment) -> Bool {
+  lies_on(first.from, second) or lies_on(second.to, first)
+}
