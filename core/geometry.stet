@@ -60,3 +60,43 @@ pub fn clash(a: Segment, b: Segment) -> Bool {
   if b.to == a.from { return doubles_back(b, a) }
   meet(a, b)
 }
+
+// A coordinate that's `part / whole` of the way from `from` to `to`, multiplied by `whole`.
+spec fn scaled(from: Int, to: Int, part: Int, whole: Int) -> Int {
+  from * (whole - part) + to * part
+}
+
+// `meet` misses nothing: it's true of any two segments that share a point, even between the grid's
+// spots. That point is `s / whole` of the way along a, and `t / whole` of the way along b.
+pub proof fn a_shared_point_is_found(a: Segment, b: Segment, s: Int, t: Int, whole: Int) {
+  require whole > 0, 0 <= s <= whole, 0 <= t <= whole
+  require scaled(a.from.x, a.to.x, s, whole) == scaled(b.from.x, b.to.x, t, whole)
+  require scaled(a.from.y, a.to.y, s, whole) == scaled(b.from.y, b.to.y, t, whole)
+
+  claim meet(a, b)
+
+  stays_between(a.from.x, a.to.x, s, whole)
+  stays_between(a.from.y, a.to.y, s, whole)
+  stays_between(b.from.x, b.to.x, t, whole)
+  stays_between(b.from.y, b.to.y, t, whole)
+  reaches_the_line(a, b, s, t, whole)
+  reaches_the_line(b, a, t, s, whole)
+}
+
+proof fn stays_between(from: Int, to: Int, part: Int, whole: Int) {
+  require whole > 0, 0 <= part <= whole
+
+  claim min(from, to) * whole <= scaled(from, to, part, whole) <= max(from, to) * whole
+}
+
+proof fn reaches_the_line(a: Segment, line: Segment, s: Int, t: Int, whole: Int) {
+  require whole > 0, 0 <= s <= whole
+  require scaled(a.from.x, a.to.x, s, whole) == scaled(line.from.x, line.to.x, t, whole)
+  require scaled(a.from.y, a.to.y, s, whole) == scaled(line.from.y, line.to.y, t, whole)
+
+  claim not a.is_to_one_side_of(line)
+
+  prove scaled(line.side_of(a.from), line.side_of(a.to), s, whole) == 0
+
+  stays_between(line.side_of(a.from), line.side_of(a.to), s, whole)
+}
