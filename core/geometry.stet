@@ -26,6 +26,22 @@ pub fn Bounds.overlaps(self, other: Bounds) -> Bool {
     & (other.min_y <= @max_y)
 }
 
+pub fn Bounds.covers(self, other: Bounds) -> Bool {
+  @min_x <= other.min_x
+    and other.max_x <= @max_x
+    and @min_y <= other.min_y
+    and other.max_y <= @max_y
+}
+
+pub fn Bounds.union(self, other: Bounds) -> Bounds {
+  Bounds {
+    min_x: min(@min_x, other.min_x),
+    min_y: min(@min_y, other.min_y),
+    max_x: max(@max_x, other.max_x),
+    max_y: max(@max_y, other.max_y),
+  }
+}
+
 // Positive on one side of the segment's line, negative on the other, and zero on the line.
 fn Segment.side_of(self, spot: Spot) -> i128 {
   i128(Int(@to.x) - @from.x) * i128(Int(spot.y) - @from.y)
