@@ -35,3 +35,35 @@ pub fn share_a_point(a: Segment, b: Segment) -> Bool {
 pub fn overlap_at_joint(first: Segment, second: Segment) -> Bool {
   lies_on(first.from, second) or lies_on(second.to, first)
 }
+
+pub fn spots(pairs: [(i32, i32)]) -> List<Spot> { pairs.map(((x, y)) => Spot { x, y }) }
+
+pub fn square(left: i32, top: i32, size: i32) -> List<Spot> {
+  spots([(left, top), (left + size, top), (left + size, top + size), (left, top + size)])
+}
+
+pub fn sides(polygon: [Spot]) -> List<Segment> {
+  List.filled_by(polygon.size, i => Segment {
+    from: polygon[i],
+    to: polygon[(i + 1) % polygon.size],
+  })
+}
+
+// Whether a closed line has at least three corners, and never crosses or touches itself.
+pub fn is_simple(polygon: [Spot]) -> Bool {
+  edges = sides(polygon)
+  for i, edge in edges {
+    if overlap_at_joint(edge, edges[(i + 1) % edges.size]) { return false }
+    for j in i + 2..edges.size {
+      if (j + 1) % edges.size != i and share_a_point(edge, edges[j]) { return false }
+    }
+  }
+
+  edges.size >= 3
+}
+
+// Whether two closed lines never cross or touch each other.
+pub fn are_apart(first: [Spot], second: [Spot]) -> Bool {
+  others = sides(second)
+  sides(first).all(a => others.all(b => not share_a_point(a, b)))
+}

@@ -28,6 +28,9 @@ pub type Search {
   groups: List<Size> = [],
 }
 
+pub fn Search.new() -> Search { Search {} }
+pub fn SegmentIndex.new() -> SegmentIndex { SegmentIndex {} }
+
 pub fn SegmentIndex.get(self, id: Size) -> Segment? {
   place = try try @places.get(id)
   @entries[place]?.segment
