@@ -77,6 +77,15 @@ pub fn clash(a: Segment, b: Segment) -> Bool {
   meet(a, b)
 }
 
+// Whether a ray from the middle of `probe`, along the x axis, passes through this segment. A closed
+// line surrounds that middle if an odd number of its segments are hit.
+pub fn Segment.is_hit_from(self, probe: Segment) -> Bool {
+  doubled_y = Int(probe.from.y) + probe.to.y
+  is_rising = 2 * Int(@to.y) > doubled_y
+  is_rising != (2 * Int(@from.y) > doubled_y)
+    and is_rising == (@side_of(probe.from) + @side_of(probe.to) > 0)
+}
+
 // A coordinate that's `part / whole` of the way from `from` to `to`, multiplied by `whole`.
 spec fn scaled(from: Int, to: Int, part: Int, whole: Int) -> Int {
   from * (whole - part) + to * part

@@ -1,7 +1,7 @@
 // Links the sheet's edges into closed loops. An edge has the id of the point where it starts.
 
 import ./geometry { Segment, Spot }
-import ./sheet { Refusal, Sheet }
+import ./sheet { Path, Refusal, Sheet }
 
 pub data Node { spot: Spot, previous: Size, next: Size, loop_number: Size }
 
@@ -41,6 +41,46 @@ pub fn Loops.add_boundary(edit self, spots: [Spot], is_closed: Bool) fails Refus
   @sheet.add_walls(if is_closed { walls[..] } else { walls[..spots.size - 1] })
 }
 
+// Whether a point is on an outline now.
+pub fn Loops.has(self, id: Size) -> Bool { @sheet.edges.get(id) is not none }
+
+// Moves a point, unless that would cross something. Returns whether it moved.
+pub fn Loops.move(edit self, id: Size, spot: Spot) -> Bool {
+  node = @nodes[id]
+  path = path_via(@nodes[node.previous].spot, spot, @nodes[node.next].spot)
+  if not @sheet.reroute(node.previous, id, path) { return false }
+
+  @nodes[id].spot = spot
+  true
+}
+
+// Adds a point just after another, unless that would cross something. It gets the next id.
+pub fn Loops.insert_after(edit self, id: Size, spot: Spot) -> Bool {
+  node = @nodes[id]
+  new_id = @nodes.size
+  if not @sheet.reroute(id, new_id, path_via(node.spot, spot, @nodes[node.next].spot)) {
+    return false
+  }
+
+  @nodes.push(Node { spot, previous: id, next: node.next, loop_number: node.loop_number })
+  @nodes[id].next = new_id
+  @nodes[node.next].previous = new_id
+  true
+}
+
+// Takes a point out and joins its neighbors, unless that would cross something. A loop keeps at
+// least three points, since the edges of a loop of two would lie on each other.
+pub fn Loops.remove(edit self, id: Size) -> Bool {
+  node = @nodes[id]
+  shortcut = Segment { from: @nodes[node.previous].spot, to: @nodes[node.next].spot }
+  if not @sheet.reroute(node.previous, id, Path { first: shortcut }) { return false }
+
+  @nodes[node.previous].next = node.next
+  @nodes[node.next].previous = node.previous
+  if @starts[node.loop_number] == id { @starts[node.loop_number] = node.next }
+  true
+}
+
 // Returns the ids of a loop's points, in order.
 pub fn Loops.walk(self, loop_number: Size) -> List<Size> {
   start = @starts[loop_number]
@@ -51,6 +91,10 @@ pub fn Loops.walk(self, loop_number: Size) -> List<Size> {
   }
 
   ids
+}
+
+fn path_via(from: Spot, via: Spot, to: Spot) -> Path {
+  Path { first: Segment { from, to: via }, second: Segment { from: via, to } }
 }
 
 fn following(at: Size, count: Size) -> Size {

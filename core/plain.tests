@@ -67,3 +67,19 @@ pub fn are_apart(first: [Spot], second: [Spot]) -> Bool {
   others = sides(second)
   sides(first).all(a => others.all(b => not share_a_point(a, b)))
 }
+
+// Whether a closed line surrounds a spot that isn't on it, by its winding number.
+pub fn surrounds(polygon: [Spot], spot: Spot) -> Bool {
+  var winding = 0
+  for side in sides(polygon) {
+    turn = cross(step(spot, side.from), step(spot, side.to))
+    if side.from.x <= spot.x < side.to.x and turn < 0 { winding += 1 }
+    if side.to.x <= spot.x < side.from.x and turn > 0 { winding -= 1 }
+  }
+
+  winding != 0
+}
+
+pub fn has_positive_area(polygon: [Spot]) -> Bool {
+  sides(polygon).sum(side => cross(step(polygon[0], side.from), step(polygon[0], side.to))) > 0
+}
