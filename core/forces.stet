@@ -1,0 +1,123 @@
+// Works out where each point would like to go. An outline acts like a springy wire that dislikes
+// being close to other lines, so it has to fold as it gets longer.
+
+import arrays
+import ./geometry { Bounds, Segment, Spot }
+import ./loops { Loops }
+import ./segment_index { Search }
+import ./vector { Vector }
+
+// These were chosen by eye. Much more spring or stiffness makes a line shake.
+const springiness = 0.4
+const stiffness = 0.15
+const repulsion = 0.3
+const momentum = 0.6
+
+// The lengths that set the size of the folds, in grid units.
+pub data Scale {
+  // Lines that are closer than this push each other away.
+  reach: F64,
+  // A growing edge splits when it's longer than this.
+  longest_edge: F64,
+  // An edge that's squeezed below this loses a point.
+  shortest_edge: F64,
+  // The furthest that a point moves in one tick.
+  longest_step: F64,
+}
+
+pub fn Scale.new(spacing: F64) -> Scale {
+  Scale {
+    reach: spacing,
+    longest_edge: spacing / 2.0,
+    shortest_edge: spacing / 8.0,
+    longest_step: spacing / 8.0,
+  }
+}
+
+// How a point is moving.
+pub data Body {
+  // The point is drawn at the nearest spot. Keeping the fraction lets slow movement add up.
+  position: Vector,
+  velocity: Vector = Vector {},
+  // The length that the edge from this point would have if nothing pushed or pulled it.
+  rest_length: F64,
+}
+
+// What a point's neighbors need to know about the edge that starts there.
+data Link { direction: Vector, length: F64, stretch: F64 }
+
+// Sets the velocity of each point of a loop. `ids` has those points in order.
+pub fn accelerate(loops: Loops, ids: [Size], scale: Scale, edit bodies: [Body]) {
+  links = ids.map(id => link(bodies[id], bodies[loops.nodes[id].next]))
+  var search = Search.new()
+  for at, id in ids {
+    force = wire_force(links, at, scale).plus(crowd_force(loops, id, scale, edit search))
+    velocity = bodies[id].velocity.times(momentum).plus(force)
+    bodies[id].velocity = velocity.times(min(1.0, scale.longest_step / velocity.length()))
+  }
+}
+
+fn link(from: Body, to: Body) -> Link {
+  // Neighbors are drawn at different spots, so the length is never zero.
+  offset = to.position.minus(from.position)
+  length = offset.length()
+  Link { direction: offset.times(1.0 / length), length, stretch: length - from.rest_length }
+}
+
+// The pull of a point's two edges, and the wire's resistance to bending there.
+fn wire_force(links: [Link], at: Size, scale: Scale) -> Vector {
+  [before, incoming, outgoing, after] =
+    arrays.map([-2, -1, 0, 1], offset => links[(at + offset).floor_mod(links.size)])
+  pull =
+    outgoing.direction.times(outgoing.stretch).minus(incoming.direction.times(incoming.stretch))
+
+  // Only a turn that's sharper than its neighbors' is smoothed, so that a circle doesn't shrink.
+  turn = outgoing.direction.minus(incoming.direction)
+  kink = turn.times(3.0).minus(after.direction.minus(before.direction)).times(0.5)
+  lever = min(scale.longest_edge, min(incoming.length, outgoing.length))
+  pull.times(springiness).plus(kink.times(stiffness * lever))
+}
+
+// The push of all the lines within reach of a point, apart from its own two edges.
+fn crowd_force(loops: Loops, id: Size, scale: Scale, edit search: Search) -> Vector {
+  node = loops.nodes[id]
+  area = around(node.spot, scale.reach)
+  here = Vector.at(node.spot)
+  var total = Vector {}
+  loops.sheet.edges.find(area, edit search)
+  for edge in search.found {
+    if edge.id != id and edge.id != node.previous {
+      total = total.plus(push_from(edge.segment, here, scale))
+    }
+  }
+
+  loops.sheet.walls.find(area, edit search)
+  for wall in search.found { total = total.plus(push_from(wall.segment, here, scale)) }
+  total.times(repulsion)
+}
+
+// The part of the grid that's within reach of a spot.
+fn around(spot: Spot, reach: F64) -> Bounds {
+  (x, y) = (F64(spot.x), F64(spot.y))
+  [min_x, min_y, max_x, max_y] = arrays.map(
+    [x - reach, y - reach, x + reach, y + reach],
+    side => i32(side.to_int_clamped(i32.min_value(), i32.max_value())),
+  )
+
+  Bounds { min_x, min_y, max_x, max_y }
+}
+
+fn push_from(segment: Segment, here: Vector, scale: Scale) -> Vector {
+  along = Vector.at(segment.to).minus(Vector.at(segment.from))
+  offset = here.minus(Vector.at(segment.from))
+  length_squared = along.dot(along)
+  away = offset.minus(along.times((offset.dot(along) / length_squared).clamp(0.0, 1.0)))
+  distance = away.length()
+
+  // A wall may be just a dot, and a near miss by a very long line may round to no distance.
+  if not 0.0 < distance < scale.reach { return Vector {} }
+
+  // Short segments count for less, so that a line pushes as hard however finely it's divided.
+  weight = min(length_squared.sqrt(), scale.longest_edge)
+  away.times(weight * (1.0 / distance - 1.0 / scale.reach))
+}
