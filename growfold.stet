@@ -1,5 +1,6 @@
 // Grows closed curves into coral-like folds, without ever letting them cross.
 
+import random
 import ./core/forces { Body, Scale }
 import ./core/geometry
 import ./core/loops { Loops }
@@ -16,6 +17,8 @@ pub data Settings {
   // Lines that are closer than this push each other away, so folds are about this wide. It's in
   // grid units, and has to be at least `min_spacing`.
   spacing: i32,
+  // The same seed and the same calls give the same drawing.
+  seed: u64 = 0,
 }
 
 pub type BadSettings = spacing_too_small
@@ -33,6 +36,7 @@ pub data Outline { points: List<Point> }
 // Some loops that grow together, and the boundaries that hold them back.
 pub type Growth {
   scale: Scale,
+  rng: random.Rng,
   loops: Loops = Loops.new(),
   // One for each point that there has ever been, by id.
   bodies: List<Body> = [],
@@ -40,7 +44,7 @@ pub type Growth {
 
 export fn Growth.new(settings: Settings) -> Growth fails BadSettings {
   if settings.spacing < min_spacing { fail :spacing_too_small }
-  Growth { scale: Scale(F64(settings.spacing)) }
+  Growth { scale: Scale(F64(settings.spacing)), rng: random.new(settings.seed) }
 }
 
 // Adds a starting loop of at least three spots, in either direction, and returns its position
@@ -66,13 +70,24 @@ export fn Growth.add_boundary(edit self, spots: [Spot], is_closed: Bool) fails R
   @loops.add_boundary(spots, is_closed)
 }
 
-// Advances by one tick.
-export fn Growth.tick(edit self) {
+// Advances by one tick. `rate_at` is asked once for each edge, about a spot on it where a new point
+// could go. A rate of 1 lengthens that edge by up to 1%. Zero, less than zero and NaN mean that it
+// doesn't grow there. `rate_at` mustn't use this Growth.
+export fn Growth.tick(edit self, rate_at: fn(Spot) -> F64) {
+  // Pruning comes first, or the points of a finely drawn starting loop would fling each other
+  // apart.
+  for id in @loops.all_points() { @prune(id) }
+
   // All the forces are found before anything moves, or points would drift along their loops.
-  walks = List.filled_by(@loops.starts.size, loop_number => @loops.walk(loop_number))
-  for ids in walks { forces.accelerate(@loops, ids, @scale, edit @bodies) }
-  for ids in walks {
-    for id in ids { @advance(id) }
+  ids = @loops.all_points()
+  forces.accelerate(@loops, ids, @scale, edit @bodies)
+  for id in ids { @advance(id) }
+
+  // Growth comes last, so that the caller finds each new point at the spot that it was asked about.
+  for id in ids {
+    spot = @bud(id)
+    rate = rate_at(spot)
+    if rate > 0.0 { @grow(id, spot, rate) }
   }
 }
 
@@ -86,6 +101,46 @@ fn Growth.advance(edit self, id: Size) {
   } else {
     body.velocity = Vector {}
   }
+}
+
+// Removes a point that has been squeezed against a neighbor. Of the two, the younger one goes.
+fn Growth.prune(edit self, id: Size) {
+  node = @loops.nodes[id]
+  is_squeezed = (node.previous < id and @length_after(node.previous) < @scale.shortest_edge)
+    or (node.next < id and @length_after(id) < @scale.shortest_edge)
+  if is_squeezed and @loops.remove(id) {
+    @bodies[node.previous].rest_length += @bodies[id].rest_length
+  }
+}
+
+// Chooses where an edge would gain a point. That's near the middle of a short edge, and almost
+// anywhere on a long one, so that it finds a small patch of growth that it passes through.
+fn Growth.bud(edit self, id: Size) -> Spot {
+  node = @loops.nodes[id]
+  from = Vector.at(node.spot)
+  along = Vector.at(@loops.nodes[node.next].spot).minus(from)
+  margin = 0.4 * min(1.0, @scale.longest_edge / along.length())
+  fraction = margin + (1.0 - 2.0 * margin) * @rng.float()
+  from.plus(along.times(fraction)).nearest_spot() else panic("an edge lies within the grid")
+}
+
+// Lengthens the edge after a point, and splits it at `spot` once it's long enough.
+fn Growth.grow(edit self, id: Size, spot: Spot, rate: F64) {
+  length = @length_after(id)
+  rest_length = @bodies[id].lengthened(length, rate)
+  @bodies[id].rest_length = rest_length
+  if min(length, rest_length) <= @scale.longest_edge { return }
+  if not @loops.insert_after(id, spot) { return }
+
+  new_id = @bodies.size
+  @bodies.push(Body { ..@bodies[id], position: Vector.at(spot) })
+  (before, after) = (@length_after(id), @length_after(new_id))
+  @bodies[id].rest_length = rest_length * before / (before + after)
+  @bodies[new_id].rest_length = rest_length * after / (before + after)
+}
+
+fn Growth.length_after(self, id: Size) -> F64 {
+  @bodies[@loops.nodes[id].next].position.minus(@bodies[id].position).length()
 }
 
 // Returns an outline for each loop, in the order that the loops were added.

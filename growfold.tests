@@ -87,7 +87,7 @@ test "crowded loops push each other apart" {
   var growth = Growth(small)
   _ = growth.add_loop(square(0, 0, 30))
   _ = growth.add_loop(square(31, 0, 30))
-  for _ in 0..200 { growth.tick() }
+  for _ in 0..200 { growth.tick(_ => 0.0) }
 
   polygons = growth.polygons()
   expect polygons[0].all(left => polygons[1].all(right => right.x - left.x >= 18))
@@ -97,15 +97,155 @@ test "a boundary pushes a loop away" {
   var growth = Growth(small)
   _ = growth.add_loop(square(1, 0, 30))
   growth.add_boundary(spots([(0, -1000), (0, 1000)]), false)
-  for _ in 0..200 { growth.tick() }
+  for _ in 0..200 { growth.tick(_ => 0.0) }
   expect growth.polygons()[0].all(spot => spot.x >= 18)
 }
 
 test "a loop that's left alone keeps its size" {
   var growth = Growth(small)
   _ = growth.add_loop(square(0, 0, 1000))
-  for _ in 0..200 { growth.tick() }
+  for _ in 0..200 { growth.tick(_ => 0.0) }
   for at, corner in square(0, 0, 1000) {
     expect Vector.at(growth.polygons()[0][at]).minus(Vector.at(corner)).length() < 10.0
   }
+}
+
+// Runs one tick, and checks it against the rules by plain means. `fences` are closed boundaries.
+fn tick_and_check(edit growth: Growth, fences: [List<Spot>], rate_at: fn(Spot) -> F64) {
+  before = growth.outlines()
+  was = growth.polygons()
+  var fertile = Set<Spot>()
+  growth.tick(spot => {
+    rate = rate_at(spot)
+    if rate > 0.0 { fertile.add(spot) }
+    rate
+  })
+
+  now = growth.polygons()
+  expect now.size == was.size
+  for number, outline in growth.outlines() {
+    expect plain.is_simple(now[number])
+    expect plain.has_positive_area(now[number]) == plain.has_positive_area(was[number])
+    for other in 0..now.size + fences.size {
+      if other == number { continue }
+      (old_line, line) = ((was + fences)[other], (now + fences)[other])
+      expect plain.are_apart(now[number], line)
+      expect plain.surrounds(now[number], line[0]) == plain.surrounds(was[number], old_line[0])
+      expect plain.surrounds(line, now[number][0]) == plain.surrounds(old_line, was[number][0])
+    }
+
+    old_ids = before[number].points.map(point => point.id)
+    ids = outline.points.map(point => point.id)
+    expect ids.filter(id => old_ids.has(id)) == old_ids.filter(id => ids.has(id))
+    expect outline.points.all(point => old_ids.has(point.id) or fertile.has(point.spot))
+  }
+}
+
+fn Growth.point_count(self) -> Int { @outlines().sum(outline => outline.points.size) }
+
+test "nested loops fill a pen around an island and a post, and keep every rule" {
+  set_time_limit(120s)
+  fences = [square(0, 0, 150), square(100, 100, 10), spots([(60, 100), (60, 100)])]
+  var growth = Growth(small)
+  for fence in fences { growth.add_boundary(fence, true) }
+  for polygon in [square(10, 10, 60), square(30, 30, 15), square(90, 20, 20).reversed()] {
+    _ = growth.add_loop(polygon)
+  }
+
+  for _ in 0..200 { tick_and_check(edit growth, fences, _ => 4.0) }
+  expect growth.point_count() > 100
+}
+
+type Spacing = i32 where 4 <= it <= 12
+type Shapes = List<Shape> where it.size <= 8
+
+test "cramped shapes and wild rates keep every rule" (
+  shapes: Shapes,
+  spacing: Spacing,
+  rates: [F64; 3],
+  seed: u64,
+) {
+  var growth = Growth(Settings { spacing, seed })
+  growth.add_boundary(square(-1, -1, 18), true)
+  for at, shape in shapes {
+    (dx, dy) = (i32(at % 2 * 8), i32(at / 2 % 2 * 8))
+    _ = growth.add_loop(shape.map(((x, y)) => Spot { x: x + dx, y: y + dy })) catch _ { continue }
+  }
+
+  for _ in 0..20 {
+    tick_and_check(edit growth, [square(-1, -1, 18)], spot => rates[Int(spot.x).floor_mod(3)])
+  }
+}
+
+test "loops at the corners of the grid keep every rule, at any spacing" {
+  (low, high) = (i32.min_value(), i32.max_value())
+  var growth = Growth(Settings { spacing: each(4, 20, high) })
+  _ = growth.add_loop(spots([(low, low), (high, low), (high, high), (low, high)]))
+  _ = growth.add_loop(square(low + 1, low + 1, 9))
+  _ = growth.add_loop(square(high - 10, high - 10, 9))
+  for _ in 0..5 { tick_and_check(edit growth, [], _ => F64.infinity()) }
+}
+
+test "nothing grows at a rate that isn't above zero" {
+  rate = each(0.0, -0.0, -1.0, -F64.infinity(), 0.0 / 0.0)
+  var growth = Growth(small)
+  _ = growth.add_loop(square(0, 0, 500))
+  for _ in 0..50 { growth.tick(_ => rate) }
+  expect growth.point_count() == 4
+}
+
+test "a long edge finds a small patch of growth that's far from its middle" {
+  var growth = Growth(small)
+  _ = growth.add_loop(square(0, 0, 1000))
+  for _ in 0..100 {
+    tick_and_check(edit growth, [], spot => if 100 < spot.x < 200 and spot.y < 99 {
+      1.0
+    } else {
+      0.0
+    })
+  }
+
+  expect growth.point_count() > 10
+}
+
+fn grown(settings: Settings, ticks: Int, rate: F64) -> Growth {
+  var growth = Growth(settings)
+  _ = growth.add_loop(square(0, 0, 40))
+  for _ in 0..ticks { growth.tick(_ => rate) }
+  growth
+}
+
+test "a higher rate grows more" {
+  counts = [0.1, 1.0, 3.0].map(rate => grown(small, 100, rate).point_count())
+  expect counts[0] < counts[1] < counts[2]
+}
+
+test "the seed decides the drawing" {
+  drawings = [u64(1), 1, 2].map(seed => grown(Settings { ..small, seed }, 50, 2.0).outlines())
+  expect drawings[0] == drawings[1] and drawings[0] != drawings[2]
+}
+
+test "a full pen settles down, with room between its lines" {
+  set_time_limit(120s)
+  var growth = Growth(small)
+  growth.add_boundary(square(-50, -50, 140), true)
+  _ = growth.add_loop(square(0, 0, 40))
+  for _ in 0..600 { growth.tick(_ => 3.0) }
+  full = growth.point_count()
+  for _ in 0..600 { growth.tick(_ => 3.0) }
+  expect full > 80 and growth.point_count() < full * 11 / 10
+
+  polygon = growth.polygons()[0].map(spot => Vector.at(spot))
+  for i, a in polygon {
+    for j in i + 5..min(polygon.size, i + polygon.size - 4) {
+      expect a.minus(polygon[j]).length() > 10.0
+    }
+  }
+}
+
+test "of two points that are squeezed together, the younger is removed" {
+  var growth = Growth(Settings { spacing: 400 })
+  _ = growth.add_loop(spots([(0, 0), (1000, 0), (1001, 0), (2000, 0), (1000, 2000), (0, 1)]))
+  tick_and_check(edit growth, [], _ => 0.0)
+  expect growth.outlines()[0].points.map(point => Int(point.id)) == [0, 1, 3, 4]
 }

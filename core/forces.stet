@@ -9,9 +9,11 @@ import ./vector { Vector }
 
 // These were chosen by eye. Much more spring or stiffness makes a line shake.
 const springiness = 0.4
-const stiffness = 0.15
-const repulsion = 0.3
+const stiffness = 0.25
+const repulsion = 0.15
 const momentum = 0.6
+const most_squeeze = 1.1
+const most_crowding = 0.45
 
 // The lengths that set the size of the folds, in grid units.
 pub data Scale {
@@ -27,7 +29,7 @@ pub data Scale {
 
 pub fn Scale.new(spacing: F64) -> Scale {
   Scale {
-    reach: spacing,
+    reach: spacing * 1.25,
     longest_edge: spacing / 2.0,
     shortest_edge: spacing / 8.0,
     longest_step: spacing / 8.0,
@@ -41,20 +43,42 @@ pub data Body {
   velocity: Vector = Vector {},
   // The length that the edge from this point would have if nothing pushed or pulled it.
   rest_length: F64,
+  // How hard other lines press on it from the sides.
+  crowding: F64 = 0.0,
 }
 
-// What a point's neighbors need to know about the edge that starts there.
+// The rest length of a point's edge after a tick of growth. Crowding slows growth and then stops
+// it, so a full boundary settles down. However high the rate, an edge can't outgrow its real length
+// by much, since it would crumple before it had time to move.
+pub fn Body.lengthened(self, length: F64, rate: F64) -> F64 {
+  room = 1.0 - @crowding / most_crowding
+  if room <= 0.0 { return @rest_length }
+  max(@rest_length, min(@rest_length * (1.0 + 0.01 * rate * room), length * most_squeeze))
+}
+
+// The edge from one point to the next.
 data Link { direction: Vector, length: F64, stretch: F64 }
 
-// Sets the velocity of each point of a loop. `ids` has those points in order.
+// Sets the velocity and the crowding of each of these points.
 pub fn accelerate(loops: Loops, ids: [Size], scale: Scale, edit bodies: [Body]) {
-  links = ids.map(id => link(bodies[id], bodies[loops.nodes[id].next]))
   var search = Search.new()
-  for at, id in ids {
-    force = wire_force(links, at, scale).plus(crowd_force(loops, id, scale, edit search))
-    velocity = bodies[id].velocity.times(momentum).plus(force)
-    bodies[id].velocity = velocity.times(min(1.0, scale.longest_step / velocity.length()))
+  for id in ids {
+    links = links_around(loops, bodies, id)
+    crowd = feel_crowd(loops, id, links[2].direction, scale, edit search)
+    force = wire_force(links, scale).plus(crowd.push.times(repulsion))
+
+    edit body = bodies[id]
+    velocity = body.velocity.times(momentum).plus(force)
+    body.velocity = velocity.times(min(1.0, scale.longest_step / velocity.length()))
+    body.crowding = crowd.pressure / scale.reach
   }
+}
+
+// The two edges before a point, and the two after it.
+fn links_around(loops: Loops, bodies: [Body], id: Size) -> [Link; 4] {
+  node = loops.nodes[id]
+  starts = [loops.nodes[node.previous].previous, node.previous, id, node.next]
+  arrays.map(starts, start => link(bodies[start], bodies[loops.nodes[start].next]))
 }
 
 fn link(from: Body, to: Body) -> Link {
@@ -65,9 +89,8 @@ fn link(from: Body, to: Body) -> Link {
 }
 
 // The pull of a point's two edges, and the wire's resistance to bending there.
-fn wire_force(links: [Link], at: Size, scale: Scale) -> Vector {
-  [before, incoming, outgoing, after] =
-    arrays.map([-2, -1, 0, 1], offset => links[(at + offset).floor_mod(links.size)])
+fn wire_force(links: [Link; 4], scale: Scale) -> Vector {
+  [before, incoming, outgoing, after] = links
   pull =
     outgoing.direction.times(outgoing.stretch).minus(incoming.direction.times(incoming.stretch))
 
@@ -78,22 +101,31 @@ fn wire_force(links: [Link], at: Size, scale: Scale) -> Vector {
   pull.times(springiness).plus(kink.times(stiffness * lever))
 }
 
-// The push of all the lines within reach of a point, apart from its own two edges.
-fn crowd_force(loops: Loops, id: Size, scale: Scale, edit search: Search) -> Vector {
+// What a point feels from the lines around it.
+data Crowd { push: Vector = Vector {}, pressure: F64 = 0.0 }
+
+// Adds up all the lines within reach of a point, apart from its own two edges.
+fn feel_crowd(loops: Loops, id: Size, heading: Vector, scale: Scale, edit search: Search) -> Crowd {
   node = loops.nodes[id]
   area = around(node.spot, scale.reach)
   here = Vector.at(node.spot)
-  var total = Vector {}
+  var crowd = Crowd {}
   loops.sheet.edges.find(area, edit search)
   for edge in search.found {
     if edge.id != id and edge.id != node.previous {
-      total = total.plus(push_from(edge.segment, here, scale))
+      crowd.add(push_from(edge.segment, here, scale), heading)
     }
   }
 
   loops.sheet.walls.find(area, edit search)
-  for wall in search.found { total = total.plus(push_from(wall.segment, here, scale)) }
-  total.times(repulsion)
+  for wall in search.found { crowd.add(push_from(wall.segment, here, scale), heading) }
+  crowd
+}
+
+// Only a push from the side is pressure, or a line would feel crowded by its own next few edges.
+fn Crowd.add(edit self, push: Vector, heading: Vector) {
+  @push = @push.plus(push)
+  @pressure += (push.x * heading.y - push.y * heading.x).abs()
 }
 
 // The part of the grid that's within reach of a spot.

@@ -93,6 +93,13 @@ pub fn Loops.walk(self, loop_number: Size) -> List<Size> {
   ids
 }
 
+// Returns the ids of the points of every loop.
+pub fn Loops.all_points(self) -> List<Size> {
+  var ids = List<Size>()
+  for loop_number in 0..@starts.size { ids.append(@walk(loop_number)) }
+  ids
+}
+
 fn path_via(from: Spot, via: Spot, to: Spot) -> Path {
   Path { first: Segment { from, to: via }, second: Segment { from: via, to } }
 }
