@@ -28,6 +28,24 @@ pub data Point {
   // Ids count up from 0 in the order of birth, and are never used again.
   id: Size,
   spot: Spot,
+  // The number of ticks since it was added.
+  age: Size,
+}
+
+// The two points between which a point was born, in the outline's order.
+pub data Parents { before: Size, after: Size }
+
+// Where a point came from. It never changes.
+pub data Ancestry {
+  // The number of ticks that had been run when the point first appeared.
+  born: Size,
+  // A point of a starting loop has none.
+  parents: Parents?,
+  // 0 for a point of a starting loop, and otherwise one more than the higher of its parents'.
+  generation: Size,
+  // The id of the starting point whose edge this point grew from. A starting point is its own
+  // founder.
+  founder: Size,
 }
 
 // A closed line. Its last point is joined to its first, and isn't a repeat of it.
@@ -38,8 +56,10 @@ pub type Growth {
   scale: Scale,
   rng: random.Rng,
   loops: Loops = Loops.new(),
-  // One for each point that there has ever been, by id.
+  ticks: Size = 0,
+  // These have an item for each point that there has ever been, by id.
   bodies: List<Body> = [],
+  ancestries: List<Ancestry> = [],
 }
 
 export fn Growth.new(settings: Settings) -> Growth fails BadSettings {
@@ -59,6 +79,12 @@ export fn Growth.add_loop(edit self, spots: [Spot]) -> Size fails Refusal {
   for at, corner in corners {
     (position, next) = (Vector.at(corner), Vector.at(corners[(at + 1) % corners.size]))
     @bodies.push(Body { position, rest_length: next.minus(position).length() })
+    @ancestries.push(Ancestry {
+      born: @ticks,
+      parents: none,
+      generation: 0,
+      founder: @ancestries.size,
+    })
   }
 
   @loops.starts.size - 1
@@ -74,6 +100,8 @@ export fn Growth.add_boundary(edit self, spots: [Spot], is_closed: Bool) fails R
 // could go. A rate of 1 lengthens that edge by up to 1%. Zero, less than zero and NaN mean that it
 // doesn't grow there. `rate_at` mustn't use this Growth.
 export fn Growth.tick(edit self, rate_at: fn(Spot) -> F64) {
+  @ticks += 1
+
   // Pruning comes first, or the points of a finely drawn starting loop would fling each other
   // apart.
   for id in @loops.all_points() { @prune(id) }
@@ -134,9 +162,16 @@ fn Growth.grow(edit self, id: Size, spot: Spot, rate: F64) {
 
   new_id = @bodies.size
   @bodies.push(Body { ..@bodies[id], position: Vector.at(spot) })
+  @ancestries.push(@child_of(Parents { before: id, after: @loops.nodes[new_id].next }))
   (before, after) = (@length_after(id), @length_after(new_id))
   @bodies[id].rest_length = rest_length * before / (before + after)
   @bodies[new_id].rest_length = rest_length * after / (before + after)
+}
+
+fn Growth.child_of(self, parents: Parents) -> Ancestry {
+  (before, after) = (@ancestries[parents.before], @ancestries[parents.after])
+  generation = max(before.generation, after.generation) + 1
+  Ancestry { born: @ticks, parents, generation, founder: before.founder }
 }
 
 fn Growth.length_after(self, id: Size) -> F64 {
@@ -149,5 +184,16 @@ export fn Growth.outlines(self) -> List<Outline> {
 }
 
 fn Growth.outline(self, loop_number: Size) -> Outline {
-  Outline { points: @loops.walk(loop_number).map(id => Point { id, spot: @loops.nodes[id].spot }) }
+  Outline { points: @loops.walk(loop_number).map(id => @point(id)) }
 }
+
+fn Growth.point(self, id: Size) -> Point {
+  Point { id, spot: @loops.nodes[id].spot, age: @ticks - @ancestries[id].born }
+}
+
+// Returns where a point came from, even if it has since been removed, or none if no point has ever
+// had this id.
+export fn Growth.ancestry(self, id: Int) -> Ancestry? { @ancestries.get(id) }
+
+// Returns the number of ticks that have been run.
+export fn Growth.tick_count(self) -> Size { @ticks }

@@ -138,6 +138,26 @@ fn tick_and_check(edit growth: Growth, fences: [List<Spot>], rate_at: fn(Spot) -
     ids = outline.points.map(point => point.id)
     expect ids.filter(id => old_ids.has(id)) == old_ids.filter(id => ids.has(id))
     expect outline.points.all(point => old_ids.has(point.id) or fertile.has(point.spot))
+    check_ages_and_parents(growth, before[number], outline)
+  }
+}
+
+fn check_ages_and_parents(growth: Growth, before: Outline, now: Outline) {
+  old_ages = Map.of(before.points, point => (point.id, point.age))
+  for at, point in now.points {
+    if old_ages.get(point.id) is some(age) {
+      expect point.age == age + 1
+      continue
+    }
+
+    parents = Parents {
+      before: now.points[at - 1].id,
+      after: now.points[(at + 1) % now.points.size].id,
+    }
+
+    expect point.age == 0
+    expect growth.ancestry(point.id)?.parents == parents
+    expect growth.ancestry(point.id)?.born == growth.tick_count()
   }
 }
 
@@ -248,4 +268,32 @@ test "of two points that are squeezed together, the younger is removed" {
   _ = growth.add_loop(spots([(0, 0), (1000, 0), (1001, 0), (2000, 0), (1000, 2000), (0, 1)]))
   tick_and_check(edit growth, [], _ => 0.0)
   expect growth.outlines()[0].points.map(point => Int(point.id)) == [0, 1, 3, 4]
+}
+
+test "a point's ancestry leads back to a starting edge" {
+  var growth = Growth(small)
+  _ = growth.add_loop(square(0, 0, 1000))
+
+  // The first tick only splits the bottom edge, and the second splits both of its halves.
+  for _ in 0..2 {
+    growth.tick(spot => if spot.y > 990 and 5 < spot.x < 995 { 1.0 } else { 0.0 })
+  }
+
+  expect growth.outlines()[0].points.map(point => (Int(point.id), Int(point.age)))
+    == [(0, 2), (1, 2), (2, 2), (5, 0), (4, 1), (6, 0), (3, 2)]
+  expect growth.ancestry(3) == Ancestry { born: 0, parents: none, generation: 0, founder: 3 }
+  expect growth.ancestry(6)
+    == Ancestry { born: 2, parents: Parents { before: 4, after: 3 }, generation: 2, founder: 2 }
+  expect growth.ancestry(each(-1, 7, Int.max_value())) is none
+}
+
+test "a loop that's added later starts at age 0, and a removed point keeps its ancestry" {
+  var growth = Growth(Settings { spacing: 400 })
+  for _ in 0..3 { growth.tick(_ => 1.0) }
+  _ = growth.add_loop(spots([(0, 0), (1, 0), (2000, 0), (1000, 2000)]))
+  expect growth.outlines()[0].points.all(point => point.age == 0)
+
+  growth.tick(_ => 0.0)
+  expect growth.point_count() == 3
+  expect growth.ancestry(1) == Ancestry { born: 3, parents: none, generation: 0, founder: 1 }
 }
