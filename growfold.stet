@@ -19,6 +19,8 @@ pub data Settings {
   spacing: i32,
   // The same seed and the same calls give the same drawing.
   seed: u64 = 0,
+  // A growth ring is kept after every this many ticks. With 0, none are.
+  ticks_per_ring: u32 = 0,
 }
 
 pub type BadSettings = spacing_too_small
@@ -51,12 +53,17 @@ pub data Ancestry {
 // A closed line. Its last point is joined to its first, and isn't a repeat of it.
 pub data Outline { points: List<Point> }
 
+// The outlines as they were after an earlier tick, with the ages that their points had then.
+pub data Ring { tick: Size, outlines: List<Outline> }
+
 // Some loops that grow together, and the boundaries that hold them back.
 pub type Growth {
   scale: Scale,
+  ticks_per_ring: u32,
   rng: random.Rng,
   loops: Loops = Loops.new(),
   ticks: Size = 0,
+  kept_rings: List<Ring> = [],
   // These have an item for each point that there has ever been, by id.
   bodies: List<Body> = [],
   ancestries: List<Ancestry> = [],
@@ -64,7 +71,11 @@ pub type Growth {
 
 export fn Growth.new(settings: Settings) -> Growth fails BadSettings {
   if settings.spacing < min_spacing { fail :spacing_too_small }
-  Growth { scale: Scale(F64(settings.spacing)), rng: random.new(settings.seed) }
+  Growth {
+    scale: Scale(F64(settings.spacing)),
+    ticks_per_ring: settings.ticks_per_ring,
+    rng: random.new(settings.seed),
+  }
 }
 
 // Adds a starting loop of at least three spots, in either direction, and returns its position
@@ -116,6 +127,10 @@ export fn Growth.tick(edit self, rate_at: fn(Spot) -> F64) {
     spot = @bud(id)
     rate = rate_at(spot)
     if rate > 0.0 { @grow(id, spot, rate) }
+  }
+
+  if @ticks_per_ring > 0 and @ticks % @ticks_per_ring == 0 {
+    @kept_rings.push(Ring { tick: @ticks, outlines: @outlines() })
   }
 }
 
@@ -190,6 +205,10 @@ fn Growth.outline(self, loop_number: Size) -> Outline {
 fn Growth.point(self, id: Size) -> Point {
   Point { id, spot: @loops.nodes[id].spot, age: @ticks - @ancestries[id].born }
 }
+
+// Returns the growth rings, oldest first. They're only lent, so don't free them, and ask again
+// after any call that changes this Growth.
+export fn Growth.rings(self) -> [Ring] { @kept_rings }
 
 // Returns where a point came from, even if it has since been removed, or none if no point has ever
 // had this id.

@@ -297,3 +297,21 @@ test "a loop that's added later starts at age 0, and a removed point keeps its a
   expect growth.point_count() == 3
   expect growth.ancestry(1) == Ancestry { born: 3, parents: none, generation: 0, founder: 1 }
 }
+
+test "rings show the outlines just as they were" {
+  ticks_per_ring = each(u32(1), 7, 41)
+  var growth = Growth(Settings { ..small, ticks_per_ring }), expected = List<Ring>()
+  _ = growth.add_loop(square(0, 0, 40))
+  for tick in 1..=40 {
+    if tick == 20 { _ = growth.add_loop(square(500, 0, 40)) }
+    growth.tick(_ => 2.0)
+    if tick % ticks_per_ring == 0 { expected.push(Ring { tick, outlines: growth.outlines() }) }
+    expect growth.rings() == expected
+  }
+}
+
+test "keeping rings doesn't change the drawing, and none are kept unless they're asked for" {
+  without = grown(small, 30, 2.0)
+  expect without.rings().is_empty()
+  expect grown(Settings { ..small, ticks_per_ring: 4 }, 30, 2.0).outlines() == without.outlines()
+}
