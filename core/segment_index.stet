@@ -39,9 +39,9 @@ pub fn SegmentIndex.get(self, id: Size) -> Segment? {
 // Adds a segment, or replaces the one that has this id.
 pub fn SegmentIndex.put(edit self, id: Size, segment: Segment) {
   // A new entry goes at the end, far from its neighbors, so it costs searches more than a move.
-  @wear += if @get(id) is none { 16 } else { 1 }
+  @wear += if @get(id) is none { 64 } else { 1 }
   @store(id, segment)
-  if @wear > 2 * @entries.size + 64 { @repack() }
+  if @wear > 4 * @entries.size + 64 { @repack() }
 }
 
 pub fn SegmentIndex.remove(edit self, id: Size) {
@@ -70,12 +70,18 @@ pub fn SegmentIndex.find(self, area: Bounds, edit search: Search) {
 }
 
 fn find_in_groups(boxes: [Bounds], groups: [Size], area: Bounds, edit hits: List<Size>) {
+  // Storing every position and counting only the hits saves a branch that can't be predicted.
   hits.clear()
+  hits.grow_to(groups.size * fan_out, 0)
+  var count = 0
   for group in groups {
     for at in group * fan_out..min((group + 1) * fan_out, boxes.size) {
-      if boxes[at].overlaps(area) { hits.push(at) }
+      hits[count] = at
+      count += Int(boxes[at].overlaps(area))
     }
   }
+
+  hits.truncate(count)
 }
 
 fn SegmentIndex.store(edit self, id: Size, segment: Segment) {
@@ -101,24 +107,25 @@ fn cover(edit levels: List<List<Bounds>>, place: Size, bounds: Bounds) {
 
 // Builds the tree again, so that segments which are close together share a box.
 fn SegmentIndex.repack(edit self) {
-  var kept = @entries.filter_map(entry => entry)
-  kept.sort_by_int(entry => z_order(entry.segment.from))
+  var kept =
+    @entries.filter_map(slot => slot.map(entry => (hilbert_order(entry.segment.from), entry)))
+  kept.sort_by_int(((order, _)) => order)
 
   var packed = SegmentIndex {}
-  for entry in kept { packed.store(entry.id, entry.segment) }
+  for (_, entry) in kept { packed.store(entry.id, entry.segment) }
   self = packed
 }
 
-// Interleaves a spot's bits, which gives spots that are close together similar numbers.
-fn z_order(spot: Spot) -> Int {
-  Int.wrap(spread_bits(u32.wrap(spot.x)) | (spread_bits(u32.wrap(spot.y)) <<% 1))
-}
+// How far along a Hilbert curve a spot is. Spots with similar numbers are close together.
+fn hilbert_order(spot: Spot) -> Int {
+  var x = u32.wrap(spot.x), y = u32.wrap(spot.y), order = u64(0)
+  for bit in reverse 0..32 {
+    (right, up) = ((x >> bit) & 1, (y >> bit) & 1)
+    order = (order <<% 2) | u64((3 * right) ^ up)
+    if up == 0 {
+      (x, y) = if right == 1 { (~y, ~x) } else { (y, x) }
+    }
+  }
 
-fn spread_bits(number: u32) -> u64 {
-  var bits = u64(number)
-  bits = (bits | (bits <<% 16)) & 0x0000_ffff_0000_ffff
-  bits = (bits | (bits <<% 8)) & 0x00ff_00ff_00ff_00ff
-  bits = (bits | (bits <<% 4)) & 0x0f0f_0f0f_0f0f_0f0f
-  bits = (bits | (bits <<% 2)) & 0x3333_3333_3333_3333
-  (bits | (bits <<% 1)) & 0x5555_5555_5555_5555
+  Int.wrap(order)
 }
