@@ -14,32 +14,120 @@ pub type Sheet {
   pub readonly edges: SegmentIndex = SegmentIndex.new(),
   // The pieces of the boundaries. They never move, and may cross each other.
   pub readonly walls: SegmentIndex = SegmentIndex.new(),
-  wall_count: Size = 0,
+  pub readonly wall_count: Size = 0,
   search: Search = Search.new(),
 }
+  claim is_untangled(@edges)
+  claim every id: Size {
+    if @edges.get(id) is some(edge) { misses_all(@walls, edge) }
+  }
+  claim every id: Size { (@walls.get(id) is not none) == (id < @wall_count) }
 
-pub fn Sheet.new() -> Sheet { Sheet {} }
+// No edge is just a dot, and no two edges clash.
+pub spec fn is_untangled(edges: SegmentIndex) -> Bool {
+  every id: Size {
+    if edges.get(id) is some(edge) {
+      edge.from != edge.to and every other_id: Size {
+        if other_id != id and edges.get(other_id) is some(other) { not clash(edge, other) }
+      }
+    }
+  }
+}
+
+pub spec fn misses_all(index: SegmentIndex, segment: Segment) -> Bool {
+  every id: Size {
+    if index.get(id) is some(other) { not meet(segment, other) }
+  }
+}
+
+spec fn clashes_with_none(index: SegmentIndex, edge: Segment) -> Bool {
+  every id: Size {
+    if index.get(id) is some(other) { not clash(edge, other) }
+  }
+}
+
+pub fn Sheet.new() -> Sheet {
+  claim result.wall_count == 0
+  claim every id: Size { result.edges.get(id) is none }
+
+  Sheet {}
+}
 
 // Adds all of the edges or none. Their ids count up from `first_id`.
 pub fn Sheet.add_edges(edit self, first_id: Size, edges: [Segment]) fails Refusal {
+  claim identical(@walls, old @walls) and @wall_count == old @wall_count
+  claim if fails { identical(@edges, old @edges) }
+  claim if succeeds {
+    every id: Size {
+      @edges.get(id)
+        == if first_id <= id < first_id + edges.size {
+          some(edges[id - first_id])
+        } else {
+          (old @edges).get(id)
+        }
+    }
+  }
+
   var earlier = SegmentIndex.new()
   for at, edge in edges {
-    if clashes_with_any(earlier, edge, edit @search) { fail :meets_itself }
+    invariant every i in 0..at { earlier.get(i) == edges[i] }
+    invariant every i in 0..at {
+      edges[i].from != edges[i].to
+        and clashes_with_none(@edges, edges[i])
+        and misses_all(@walls, edges[i])
+    }
+
+    invariant every i in 0..at {
+      every j in 0..i { not clash(edges[i], edges[j]) }
+    }
+
+    if edge.from == edge.to or clashes_with_any(earlier, edge, edit @search) { fail :meets_itself }
     if clashes_with_any(@edges, edge, edit @search) { fail :meets_outline }
     if meets_any(@walls, edge, edit @search) { fail :meets_boundary }
     earlier.put(at, edge)
   }
 
-  for at, edge in edges { @edges.put(first_id + at, edge) }
+  for at, edge in edges {
+    invariant every id: Size {
+      @edges.get(id)
+        == if first_id <= id < first_id + at {
+          some(edges[id - first_id])
+        } else {
+          (old @edges).get(id)
+        }
+    }
+
+    @edges.put(first_id + at, edge)
+  }
 }
 
 // Adds all of the walls or none.
 pub fn Sheet.add_walls(edit self, walls: [Segment]) fails Refusal {
-  for wall in walls {
+  claim identical(@edges, old @edges)
+  claim if fails { identical(@walls, old @walls) }
+  claim if succeeds {
+    every at, wall in walls { @walls.get(old @wall_count + at) == wall }
+  }
+
+  claim every id in 0..old @wall_count { @walls.get(id) == (old @walls).get(id) }
+
+  for at, wall in walls {
+    invariant every i in 0..at { misses_all(@edges, walls[i]) }
+
     if meets_any(@edges, wall, edit @search) { fail :meets_outline }
   }
 
-  for wall in walls {
+  for at, wall in walls {
+    invariant @wall_count == old @wall_count + at
+    invariant every id: Size {
+      @walls.get(id)
+        == if old @wall_count <= id < @wall_count {
+          some(walls[id - old @wall_count])
+        } else {
+          (old @walls).get(id)
+        }
+    }
+
     @walls.put(@wall_count, wall)
     @wall_count += 1
   }
@@ -48,6 +136,17 @@ pub fn Sheet.add_walls(edit self, walls: [Segment]) fails Refusal {
 // Replaces the edges with these two ids by a path between the same ends. Either path may lack its
 // second edge. Returns false, and changes nothing, if the new path would meet a line or jump one.
 pub fn Sheet.reroute(edit self, first_id: Size, second_id: Size, path: Path) -> Bool {
+  require first_id != second_id
+  claim identical(@walls, old @walls) and @wall_count == old @wall_count
+  claim if not result { identical(@edges, old @edges) }
+  claim if result {
+    @edges.get(first_id) == path.first and @edges.get(second_id) == path.second
+  }
+
+  claim every id: Size {
+    id == first_id or id == second_id or @edges.get(id) == (old @edges).get(id)
+  }
+
   first = @edges.get(first_id) else panic("only an edge that's drawn is rerouted")
   was = Path { first, second: @edges.get(second_id) }
   if not path.is_drawable() { return false }
@@ -58,10 +157,20 @@ pub fn Sheet.reroute(edit self, first_id: Size, second_id: Size, path: Path) -> 
     if path.meets(wall.segment) or is_between(was, path, wall.segment) { return false }
   }
 
+  prove every id: Size {
+    if @walls.get(id) is some(wall) { not path.meets(wall) }
+  }
+
   @edges.find(area, edit @search)
   for edge in @search.found {
     if edge.id == first_id or edge.id == second_id { continue }
     if path.clashes_with(edge.segment) or is_between(was, path, edge.segment) { return false }
+  }
+
+  prove every id: Size {
+    if id != first_id and id != second_id and @edges.get(id) is some(edge) {
+      not path.clashes_with(edge)
+    }
   }
 
   @edges.put(first_id, path.first)
@@ -95,11 +204,15 @@ fn Path.is_hit_once_from(self, probe: Segment) -> Bool {
 }
 
 fn meets_any(index: SegmentIndex, segment: Segment, edit search: Search) -> Bool {
+  claim result or misses_all(index, segment)
+
   index.find(segment.bounds(), edit search)
   search.found.any(entry => meet(segment, entry.segment))
 }
 
 fn clashes_with_any(index: SegmentIndex, edge: Segment, edit search: Search) -> Bool {
+  claim result or clashes_with_none(index, edge)
+
   index.find(edge.bounds(), edit search)
   search.found.any(entry => clash(edge, entry.segment))
 }
