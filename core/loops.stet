@@ -1,6 +1,7 @@
 // Links the sheet's edges into closed loops. An edge has the id of the point where it starts.
 
 import ./geometry { Segment, Spot }
+import ./segment_index { SegmentIndex }
 import ./sheet { Path, Refusal, Sheet }
 
 pub data Node { spot: Spot, previous: Size, next: Size, loop_number: Size }
@@ -12,23 +13,44 @@ pub type Loops {
   // The point where each loop's outline begins.
   pub readonly starts: List<Size> = [],
 }
+  claim every id: Size {
+    if @sheet.edges.get(id) is not none { is_linked(@sheet.edges, @nodes, id) }
+  }
+  claim every number, start in @starts {
+    @sheet.edges.get(start) is not none
+      and start < @nodes.size
+      and @nodes[start].loop_number == number
+  }
+
+// A point's neighbors are drawn too, and lead back to it, and its edge ends at the next one.
+spec fn is_linked(edges: SegmentIndex, nodes: [Node], id: Size) -> Bool {
+  node = nodes.get(id) else return false
+  previous = nodes.get(node.previous) else return false
+  next = nodes.get(node.next) else return false
+  edges.get(id) == Segment { from: node.spot, to: next.spot }
+    and edges.get(node.previous) is not none
+    and edges.get(node.next) is not none
+    and previous.next == id
+    and next.previous == id
+    and next.loop_number == node.loop_number
+}
 
 pub fn Loops.new() -> Loops { Loops {} }
 
 // Adds a loop through the spots, whose points get the next ids.
 pub fn Loops.add_loop(edit self, spots: [Spot]) fails Refusal {
+  claim identical(@sheet.walls, old @sheet.walls)
+
   if spots.size < 3 { fail :too_few_points }
 
   first = @nodes.size
   @sheet.add_edges(first, sides(spots))
-  for at, spot in spots {
-    @nodes.push(Node {
-      spot,
-      previous: first + if at == 0 { spots.size - 1 } else { at - 1 },
-      next: first + following(at, spots.size),
-      loop_number: @starts.size,
-    })
-  }
+  @nodes.append(List.filled_by(spots.size, at => Node {
+    spot: spots[at],
+    previous: first + if at == 0 { spots.size - 1 } else { at - 1 },
+    next: first + following(at, spots.size),
+    loop_number: @starts.size,
+  }))
 
   @starts.push(first)
 }
@@ -46,6 +68,10 @@ pub fn Loops.has(self, id: Size) -> Bool { @sheet.edges.get(id) is not none }
 
 // Moves a point, unless that would cross something. Returns whether it moved.
 pub fn Loops.move(edit self, id: Size, spot: Spot) -> Bool {
+  require @has(id)
+  claim identical(@sheet.walls, old @sheet.walls) and @starts.size == old @starts.size
+  claim @nodes.size == old @nodes.size
+
   node = @nodes[id]
   path = path_via(@nodes[node.previous].spot, spot, @nodes[node.next].spot)
   if not @sheet.reroute(node.previous, id, path) { return false }
@@ -56,6 +82,11 @@ pub fn Loops.move(edit self, id: Size, spot: Spot) -> Bool {
 
 // Adds a point just after another, unless that would cross something. It gets the next id.
 pub fn Loops.insert_after(edit self, id: Size, spot: Spot) -> Bool {
+  require @has(id)
+  claim identical(@sheet.walls, old @sheet.walls) and @starts.size == old @starts.size
+  claim @nodes.size == old @nodes.size + Int(result)
+  claim if result { @nodes[old @nodes.size].spot == spot }
+
   node = @nodes[id]
   new_id = @nodes.size
   if not @sheet.reroute(id, new_id, path_via(node.spot, spot, @nodes[node.next].spot)) {
@@ -71,6 +102,10 @@ pub fn Loops.insert_after(edit self, id: Size, spot: Spot) -> Bool {
 // Takes a point out and joins its neighbors, unless that would cross something. A loop keeps at
 // least three points, since the edges of a loop of two would lie on each other.
 pub fn Loops.remove(edit self, id: Size) -> Bool {
+  require @has(id)
+  claim identical(@sheet.walls, old @sheet.walls) and @starts.size == old @starts.size
+  claim @nodes.size == old @nodes.size
+
   node = @nodes[id]
   shortcut = Segment { from: @nodes[node.previous].spot, to: @nodes[node.next].spot }
   if not @sheet.reroute(node.previous, id, Path { first: shortcut }) { return false }
@@ -81,11 +116,33 @@ pub fn Loops.remove(edit self, id: Size) -> Bool {
   true
 }
 
+// The ids go once around this loop, and end where they began.
+pub spec fn Loops.is_lap(self, ids: [Size], loop_number: Int) -> Bool {
+  ids.size > 0 and @is_trail(ids, loop_number) and @nodes[ids[ids.size - 1]].next == ids[0]
+}
+
+// Each id is a different point of this loop, and comes straight after the one before it.
+pub spec fn Loops.is_trail(self, ids: [Size], loop_number: Int) -> Bool {
+  every at, id in ids {
+    id < @nodes.size
+      and @has(id)
+      and @nodes[id].loop_number == loop_number
+      and (at + 1 == ids.size or @nodes[id].next == ids[at + 1])
+      and every earlier in 0..at { ids[earlier] != id }
+  }
+}
+
 // Returns the ids of a loop's points, in order.
 pub fn Loops.walk(self, loop_number: Size) -> List<Size> {
+  claim @is_lap(result, loop_number)
+
   start = @starts[loop_number]
   var ids: List<Size> = [start], id = @nodes[start].next
   while id != start {
+    invariant ids.size > 0 and ids[0] == start and @is_trail(ids, loop_number)
+    invariant id == @nodes[ids[ids.size - 1]].next
+
+    prove every at in 1..ids.size { @nodes[ids[at]].previous == ids[at - 1] }
     ids.push(id)
     id = @nodes[id].next
   }
