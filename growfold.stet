@@ -1,8 +1,10 @@
 // Grows closed curves into coral-like folds, without ever letting them cross.
 
+part proofs/outlines
+
 import random
 import ./core/forces { Body, Scale }
-import ./core/geometry
+import ./core/geometry { Segment, doubles_back, meet }
 import ./core/loops { Loops }
 import ./core/sheet
 import ./core/vector { Vector }
@@ -68,6 +70,13 @@ pub type Growth {
   bodies: List<Body> = [],
   ancestries: List<Ancestry> = [],
 }
+  claim every ring in @kept_rings { are_uncrossed(ring.outlines) }
+  // A boundary, once it's added, stays where it is.
+  claim every method {
+    every id: Size {
+      if (old @loops).sheet.walls.get(id) is some(wall) { @loops.sheet.walls.get(id) == wall }
+    }
+  }
 
 export fn Growth.new(settings: Settings) -> Growth fails BadSettings {
   if settings.spacing < min_spacing { fail :spacing_too_small }
@@ -104,6 +113,13 @@ export fn Growth.add_loop(edit self, spots: [Spot]) -> Size fails Refusal {
 // Adds a fixed line of at least two spots, which no outline will touch. If it's closed, its last
 // spot is joined to its first. Boundaries may cross each other.
 export fn Growth.add_boundary(edit self, spots: [Spot], is_closed: Bool) fails Refusal {
+  claim if succeeds {
+    every at in 0..(if is_closed { spots.size } else { spots.size - 1 }) {
+      @loops.sheet.walls.get(old @loops.sheet.wall_count + at)
+        == Segment { from: spots[at], to: spots[following(at, spots.size)] }
+    }
+  }
+
   @loops.add_boundary(spots, is_closed)
 }
 
@@ -195,10 +211,20 @@ fn Growth.length_after(self, id: Size) -> F64 {
 
 // Returns an outline for each loop, in the order that the loops were added.
 export fn Growth.outlines(self) -> List<Outline> {
-  List.filled_by(@loops.starts.size, loop_number => @outline(loop_number))
+  claim result.size == @loops.starts.size
+  claim are_uncrossed(result)
+  claim every outline in result {
+    every at in 0..outline.points.size { sheet.misses_all(@loops.sheet.walls, outline.edge(at)) }
+  }
+
+  outlines = List.filled_by(@loops.starts.size, loop_number => @outline(loop_number))
+  proof drawn_outlines_are_uncrossed(@loops, outlines)
+  outlines
 }
 
 fn Growth.outline(self, loop_number: Size) -> Outline {
+  claim is_drawn(@loops, result, loop_number)
+
   Outline { points: @loops.walk(loop_number).map(id => @point(id)) }
 }
 
@@ -208,7 +234,11 @@ fn Growth.point(self, id: Size) -> Point {
 
 // Returns the growth rings, oldest first. They're only lent, so don't free them, and ask again
 // after any call that changes this Growth.
-export fn Growth.rings(self) -> [Ring] { @kept_rings }
+export fn Growth.rings(self) -> [Ring] {
+  claim every ring in result { are_uncrossed(ring.outlines) }
+
+  @kept_rings
+}
 
 // Returns where a point came from, even if it has since been removed, or none if no point has ever
 // had this id.
@@ -216,3 +246,39 @@ export fn Growth.ancestry(self, id: Int) -> Ancestry? { @ancestries.get(id) }
 
 // Returns the number of ticks that have been run.
 export fn Growth.tick_count(self) -> Size { @ticks }
+
+spec fn following(at: Int, count: Int) -> Int {
+  if at + 1 == count { 0 } else { at + 1 }
+}
+
+spec fn Outline.edge(self, at: Int) -> Segment {
+  Segment { from: @points[at].spot, to: @points[following(at, @points.size)].spot }
+}
+
+// Each outline is a closed line of three or more points that never meets itself or another.
+spec fn are_uncrossed(outlines: [Outline]) -> Bool {
+  every number, outline in outlines {
+    outline.is_simple() and every earlier in 0..number { outline.is_apart_from(outlines[earlier]) }
+  }
+}
+
+// Edges that follow each other share just their joint, and other edges share nothing.
+spec fn Outline.is_simple(self) -> Bool {
+  count = @points.size
+  count >= 3 and every i in 0..count {
+    @edge(i).from != @edge(i).to
+      and not doubles_back(@edge(i), @edge(following(i, count)))
+      and every j in 0..count {
+        i == j
+          or j == following(i, count)
+          or i == following(j, count)
+          or not meet(@edge(i), @edge(j))
+      }
+  }
+}
+
+spec fn Outline.is_apart_from(self, other: Outline) -> Bool {
+  every i in 0..@points.size {
+    every j in 0..other.points.size { not meet(@edge(i), other.edge(j)) }
+  }
+}

@@ -1,6 +1,6 @@
 // Links the sheet's edges into closed loops. An edge has the id of the point where it starts.
 
-import ./geometry { Segment, Spot }
+import ./geometry { Segment, Spot, doubles_back, meet }
 import ./segment_index { SegmentIndex }
 import ./sheet { Path, Refusal, Sheet }
 
@@ -57,6 +57,8 @@ pub fn Loops.add_loop(edit self, spots: [Spot]) fails Refusal {
 
 // Adds a boundary through the spots. If it's closed, the last is joined to the first.
 pub fn Loops.add_boundary(edit self, spots: [Spot], is_closed: Bool) fails Refusal {
+  claim every id in 0..old @sheet.wall_count { @sheet.walls.get(id) == (old @sheet).walls.get(id) }
+
   if spots.size < 2 { fail :too_few_points }
 
   walls = sides(spots)
@@ -170,4 +172,33 @@ fn sides(spots: [Spot]) -> List<Segment> {
     from: spots[at],
     to: spots[following(at, spots.size)],
   })
+}
+
+// The sheet lets two edges meet if one ends where the other starts. Only one edge starts at any
+// spot, so those two are neighbors in a loop.
+pub proof fn Loops.only_neighbors_meet(self, a: Size, b: Size) {
+  claim if @sheet.edges.get(a) is some(first)
+      and @sheet.edges.get(b) is some(second)
+      and meet(first, second) {
+    a == b or @nodes[a].next == b or @nodes[b].next == a
+  }
+
+  if @has(a) and @has(b) {
+    @one_edge_starts_at_a_spot(@nodes[a].next, b)
+    @one_edge_starts_at_a_spot(@nodes[b].next, a)
+  }
+}
+
+proof fn Loops.one_edge_starts_at_a_spot(self, a: Size, b: Size) {
+  claim if @sheet.edges.get(a) is some(first) and @sheet.edges.get(b) is some(second) {
+    first.from != second.from or a == b
+  }
+}
+
+pub proof fn Loops.never_doubles_back(self, id: Size) {
+  claim if @sheet.edges.get(id) is some(edge) {
+    edge.from != edge.to
+      and @sheet.edges.get(@nodes[id].next) is some(next)
+      and not doubles_back(edge, next)
+  }
 }

@@ -1,0 +1,79 @@
+// Carries the sheet's rule over to the outlines that the caller gets.
+
+part of growfold
+
+// The outline's edges are different edges of this loop on the sheet.
+spec fn is_drawn(loops: Loops, outline: Outline, loop_number: Int) -> Bool {
+  outline.points.size > 0 and every at, point in outline.points {
+    loops.sheet.edges.get(point.id) == outline.edge(at)
+      and loops.nodes.get(point.id) is some(node)
+      and node.loop_number == loop_number
+      and node.next == outline.points[following(at, outline.points.size)].id
+      and every earlier in 0..at { outline.points[earlier].id != point.id }
+  }
+}
+
+proof fn drawn_outlines_are_uncrossed(loops: Loops, outlines: [Outline]) {
+  require every number, outline in outlines { is_drawn(loops, outline, number) }
+
+  claim are_uncrossed(outlines)
+
+  prove every number, outline in outlines { outline.is_simple() } by {
+    drawn_outline_is_simple(loops, outline, number)
+  }
+
+  prove every number, outline in outlines {
+    every earlier in 0..number { outline.is_apart_from(outlines[earlier]) }
+  } by {
+    drawn_outlines_are_apart(loops, outline, number, outlines[earlier], earlier)
+  }
+}
+
+proof fn drawn_outline_is_simple(loops: Loops, outline: Outline, number: Int) {
+  require is_drawn(loops, outline, number)
+
+  claim outline.is_simple()
+
+  points = outline.points
+  count = points.size
+  prove every i in 0..count {
+    outline.edge(i).from != outline.edge(i).to
+      and not doubles_back(outline.edge(i), outline.edge(following(i, count)))
+  } by {
+    loops.never_doubles_back(points[i].id)
+  }
+
+  prove count != 1 by { prove outline.edge(0).from != outline.edge(0).to }
+  prove count != 2 by {
+    prove not doubles_back(outline.edge(0), outline.edge(following(0, count)))
+  }
+
+  prove every i in 0..count {
+    every j in 0..count {
+      i == j
+        or j == following(i, count)
+        or i == following(j, count)
+        or not meet(outline.edge(i), outline.edge(j))
+    }
+  } by {
+    loops.only_neighbors_meet(points[i].id, points[j].id)
+  }
+}
+
+proof fn drawn_outlines_are_apart(
+  loops: Loops,
+  a: Outline,
+  a_number: Int,
+  b: Outline,
+  b_number: Int,
+) {
+  require is_drawn(loops, a, a_number), is_drawn(loops, b, b_number), a_number != b_number
+
+  claim a.is_apart_from(b)
+
+  prove every i in 0..a.points.size {
+    every j in 0..b.points.size { not meet(a.edge(i), b.edge(j)) }
+  } by {
+    loops.only_neighbors_meet(a.points[i].id, b.points[j].id)
+  }
+}
