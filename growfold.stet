@@ -71,6 +71,10 @@ pub type Growth {
   ancestries: List<Ancestry> = [],
 }
   claim every ring in @kept_rings { are_uncrossed(ring.outlines) }
+  // The past doesn't change.
+  claim every method {
+    (old @kept_rings).is_prefix_of(@kept_rings) and (old @ancestries).is_prefix_of(@ancestries)
+  }
   // A boundary, once it's added, stays where it is.
   claim every method {
     every id: Size {
@@ -127,6 +131,13 @@ export fn Growth.add_boundary(edit self, spots: [Spot], is_closed: Bool) fails R
 // could go. A rate of 1 lengthens that edge by up to 1%. Zero, less than zero and NaN mean that it
 // doesn't grow there. `rate_at` mustn't use this Growth.
 export fn Growth.tick(edit self, rate_at: fn(Spot) -> F64) {
+  // A point is only added at a spot whose rate was just found to be above zero.
+  claim before Loops.insert_after(_, _, spot) {
+    last ask_rate(spot: spot) returned rate and rate > 0.0
+  }
+
+  claim Loops.add_loop never called
+
   @ticks += 1
 
   // Pruning comes first, or the points of a finely drawn starting loop would fling each other
@@ -141,7 +152,7 @@ export fn Growth.tick(edit self, rate_at: fn(Spot) -> F64) {
   // Growth comes last, so that the caller finds each new point at the spot that it was asked about.
   for id in ids {
     spot = @bud(id)
-    rate = rate_at(spot)
+    rate = ask_rate(spot, rate_at)
     if rate > 0.0 { @grow(id, spot, rate) }
   }
 
@@ -149,6 +160,9 @@ export fn Growth.tick(edit self, rate_at: fn(Spot) -> F64) {
     @kept_rings.push(Ring { tick: @ticks, outlines: @outlines() })
   }
 }
+
+// Claims can't name a callback's calls, but they can name this function's.
+fn ask_rate(spot: Spot, rate_at: fn(Spot) -> F64) -> F64 { rate_at(spot) }
 
 // Moves a point by its velocity, or stops it if something is in the way.
 fn Growth.advance(edit self, id: Size) {
