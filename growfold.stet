@@ -6,6 +6,7 @@ import random
 import ./core/forces { Body, Scale }
 import ./core/geometry { Segment, doubles_back, meet }
 import ./core/loops { Loops }
+import ./core/segment_index { Search }
 import ./core/sheet
 import ./core/vector { Vector }
 
@@ -145,8 +146,12 @@ export fn Growth.tick(edit self, rate_at: fn(Spot) -> F64) {
   for id in @loops.all_points() { @prune(id) }
 
   // All the forces are found before anything moves, or points would drift along their loops.
+  var search = Search.new()
+  for loop_number in 0..@loops.starts.size {
+    forces.accelerate(@loops, loop_number, @scale, edit @bodies, edit search)
+  }
+
   ids = @loops.all_points()
-  forces.accelerate(@loops, ids, @scale, edit @bodies)
   for id in ids { @advance(id) }
 
   // Growth comes last, so that the caller finds each new point at the spot that it was asked about.

@@ -315,3 +315,10 @@ test "keeping rings doesn't change the drawing, and none are kept unless they're
   expect without.rings().is_empty()
   expect grown(Settings { ..small, ticks_per_ring: 4 }, 30, 2.0).outlines() == without.outlines()
 }
+
+test "a loop that's much smaller than the spacing still grows" {
+  var growth = Growth(Settings { spacing: each(10, 100) })
+  _ = growth.add_loop(square(0, 0, each(1, 5, 30)))
+  for _ in 0..250 { growth.tick(_ => 3.0) }
+  expect growth.point_count() > 50
+}

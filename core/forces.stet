@@ -2,6 +2,7 @@
 // being close to other lines, so it has to fold as it gets longer.
 
 import arrays
+import math { tau }
 import ./geometry { Bounds, Segment, Spot }
 import ./loops { Loops }
 import ./segment_index { Search }
@@ -59,13 +60,23 @@ pub fn Body.lengthened(self, length: F64, rate: F64) -> F64 {
 // The edge from one point to the next.
 data Link { direction: Vector, length: F64, stretch: F64 }
 
-// Sets the velocity and the crowding of each of these points.
-pub fn accelerate(loops: Loops, ids: [Size], scale: Scale, edit bodies: [Body]) {
-  var search = Search.new()
+// A loop with fewer points than this isn't crowded by itself, or a tiny one would never get going.
+const seedling_size = 12
+
+// Sets the velocity and the crowding of each point of a loop.
+pub fn accelerate(
+  loops: Loops,
+  loop_number: Size,
+  scale: Scale,
+  edit bodies: [Body],
+  edit search: Search,
+) {
+  ids = loops.walk(loop_number)
+  even_cosine = (tau / F64(ids.size)).cos()
   for id in ids {
     links = links_around(loops, bodies, id)
-    crowd = feel_crowd(loops, id, links[2].direction, scale, edit search)
-    force = wire_force(links, scale).plus(crowd.push.times(repulsion))
+    crowd = feel_crowd(loops, id, links[2].direction, ids.size < seedling_size, scale, edit search)
+    force = wire_force(links, even_cosine, scale).plus(crowd.push.times(repulsion))
 
     edit body = bodies[id]
     velocity = body.velocity.times(momentum).plus(force)
@@ -88,15 +99,18 @@ fn link(from: Body, to: Body) -> Link {
   Link { direction: offset.times(1.0 / length), length, stretch: length - from.rest_length }
 }
 
-// The pull of a point's two edges, and the wire's resistance to bending there.
-fn wire_force(links: [Link; 4], scale: Scale) -> Vector {
+// The pull of a point's two edges, and the wire's resistance to bending there. `even_cosine` is
+// the cosine of the turn at each corner of a regular polygon with as many points as this loop.
+fn wire_force(links: [Link; 4], even_cosine: F64, scale: Scale) -> Vector {
   [before, incoming, outgoing, after] = links
   pull =
     outgoing.direction.times(outgoing.stretch).minus(incoming.direction.times(incoming.stretch))
 
-  // Only a turn that's sharper than its neighbors' is smoothed, so that a circle doesn't shrink.
+  // Each turn is evened out with its neighbors'. That comes to nothing on a regular polygon, or a
+  // loop with few points would shrink faster than it could grow.
   turn = outgoing.direction.minus(incoming.direction)
-  kink = turn.times(3.0).minus(after.direction.minus(before.direction)).times(0.5)
+  kink =
+    turn.times(1.0 + 2.0 * even_cosine).minus(after.direction.minus(before.direction)).times(0.5)
   lever = min(scale.longest_edge, min(incoming.length, outgoing.length))
   pull.times(springiness).plus(kink.times(stiffness * lever))
 }
@@ -105,15 +119,26 @@ fn wire_force(links: [Link; 4], scale: Scale) -> Vector {
 data Crowd { push: Vector = Vector {}, pressure: F64 = 0.0 }
 
 // Adds up all the lines within reach of a point, apart from its own two edges.
-fn feel_crowd(loops: Loops, id: Size, heading: Vector, scale: Scale, edit search: Search) -> Crowd {
+fn feel_crowd(
+  loops: Loops,
+  id: Size,
+  heading: Vector,
+  is_seedling: Bool,
+  scale: Scale,
+  edit search: Search,
+) -> Crowd {
   node = loops.nodes[id]
   area = around(node.spot, scale.reach)
   here = Vector.at(node.spot)
   var crowd = Crowd {}
   loops.sheet.edges.find(area, edit search)
   for edge in search.found {
-    if edge.id != id and edge.id != node.previous {
-      crowd.add(push_from(edge.segment, here, scale), heading)
+    if edge.id == id or edge.id == node.previous { continue }
+    push = push_from(edge.segment, here, scale)
+    if is_seedling and loops.nodes[edge.id].loop_number == node.loop_number {
+      crowd.push = crowd.push.plus(push)
+    } else {
+      crowd.add(push, heading)
     }
   }
 
