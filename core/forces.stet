@@ -1,7 +1,6 @@
 // Works out where each point would like to go. An outline acts like a springy wire that dislikes
 // being close to other lines, so it has to fold as it gets longer.
 
-import arrays
 import math { tau }
 import ./geometry { Bounds, Segment, Spot }
 import ./loops { Loops }
@@ -88,11 +87,17 @@ pub fn accelerate(
 // The two edges before a point, and the two after it.
 fn links_around(loops: Loops, bodies: [Body], id: Size) -> [Link; 4] {
   node = loops.nodes[id]
-  starts = [loops.nodes[node.previous].previous, node.previous, id, node.next]
-  arrays.map(starts, start => link(bodies[start], bodies[loops.nodes[start].next]))
+  [
+    link(loops, bodies, loops.nodes[node.previous].previous),
+    link(loops, bodies, node.previous),
+    link(loops, bodies, id),
+    link(loops, bodies, node.next),
+  ]
 }
 
-fn link(from: Body, to: Body) -> Link {
+fn link(loops: Loops, bodies: [Body], id: Size) -> Link {
+  (from, to) = (bodies[id], bodies[loops.nodes[id].next])
+
   // Neighbors are drawn at different spots, so the length is never zero.
   offset = to.position.minus(from.position)
   length = offset.length()
@@ -156,12 +161,16 @@ fn Crowd.add(edit self, push: Vector, heading: Vector) {
 // The part of the grid that's within reach of a spot.
 fn around(spot: Spot, reach: F64) -> Bounds {
   (x, y) = (F64(spot.x), F64(spot.y))
-  [min_x, min_y, max_x, max_y] = arrays.map(
-    [x - reach, y - reach, x + reach, y + reach],
-    side => i32(side.to_int_clamped(i32.min_value(), i32.max_value())),
-  )
+  Bounds {
+    min_x: onto_grid(x - reach),
+    min_y: onto_grid(y - reach),
+    max_x: onto_grid(x + reach),
+    max_y: onto_grid(y + reach),
+  }
+}
 
-  Bounds { min_x, min_y, max_x, max_y }
+fn onto_grid(coordinate: F64) -> i32 {
+  i32(coordinate.to_int_clamped(i32.min_value(), i32.max_value()))
 }
 
 fn push_from(segment: Segment, here: Vector, scale: Scale) -> Vector {
