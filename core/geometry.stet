@@ -100,10 +100,13 @@ pub proof fn a_shared_point_is_found(a: Segment, b: Segment, s: Int, t: Int, who
 
   claim meet(a, b)
 
+  // The point is within both segments' bounds, so those overlap.
   stays_between(a.from.x, a.to.x, s, whole)
   stays_between(a.from.y, a.to.y, s, whole)
   stays_between(b.from.x, b.to.x, t, whole)
   stays_between(b.from.y, b.to.y, t, whole)
+
+  // It's also on both lines, so neither segment is wholly to one side of the other.
   reaches_the_line(a, b, s, t, whole)
   reaches_the_line(b, a, t, s, whole)
 }

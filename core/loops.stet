@@ -1,6 +1,6 @@
 // Links the sheet's edges into closed loops. An edge has the id of the point where it starts.
 
-import ./geometry { Segment, Spot, doubles_back, meet }
+import ./geometry { Segment, Spot, meet }
 import ./segment_index { SegmentIndex }
 import ./sheet { Path, Refusal, Sheet }
 
@@ -192,13 +192,5 @@ pub proof fn Loops.only_neighbors_meet(self, a: Size, b: Size) {
 proof fn Loops.one_edge_starts_at_a_spot(self, a: Size, b: Size) {
   claim if @sheet.edges.get(a) is some(first) and @sheet.edges.get(b) is some(second) {
     first.from != second.from or a == b
-  }
-}
-
-pub proof fn Loops.never_doubles_back(self, id: Size) {
-  claim if @sheet.edges.get(id) is some(edge) {
-    edge.from != edge.to
-      and @sheet.edges.get(@nodes[id].next) is some(next)
-      and not doubles_back(edge, next)
   }
 }

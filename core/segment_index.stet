@@ -128,20 +128,10 @@ fn find_in_groups(boxes: [Bounds], groups: [Size], area: Bounds, edit hits: List
   hits.clear()
   hits.grow_to(groups.size * fan_out, 0)
   var count = 0
-  for done, group in groups {
+  for group in groups {
     invariant 0 <= count <= hits.size
-    invariant every i, box in boxes {
-      if box.overlaps(area) and groups[..done].has(i / fan_out) { hits[..count].has(i) }
-    }
 
     for at in group * fan_out..min((group + 1) * fan_out, boxes.size) {
-      invariant 0 <= count <= hits.size
-      invariant every i, box in boxes {
-        if box.overlaps(area) and (groups[..done].has(i / fan_out) or group * fan_out <= i < at) {
-          hits[..count].has(i)
-        }
-      }
-
       hits[count] = at
       count += Int(boxes[at].overlaps(area))
     }

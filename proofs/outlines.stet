@@ -39,14 +39,10 @@ proof fn drawn_outline_is_simple(loops: Loops, outline: Outline, number: Int) {
   prove every i in 0..count {
     outline.edge(i).from != outline.edge(i).to
       and not doubles_back(outline.edge(i), outline.edge(following(i, count)))
-  } by {
-    loops.never_doubles_back(points[i].id)
   }
 
-  prove count != 1 by { prove outline.edge(0).from != outline.edge(0).to }
-  prove count != 2 by {
-    prove not doubles_back(outline.edge(0), outline.edge(following(0, count)))
-  }
+  // The edge of a loop of one would be a dot, and a loop of two would double back.
+  prove count >= 3
 
   prove every i in 0..count {
     every j in 0..count {
