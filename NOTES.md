@@ -16,3 +16,15 @@
    keeps its id, its birth and its parents.
 6. A loop or a boundary that's refused changes nothing.
 7. The same seed and the same calls give the same drawing.
+
+## Other rules
+- Touching counts as crossing, so lines don't even share a point.
+- Of two neighbors that are closer than an eighth of the spacing, the younger is removed. That also
+  thins a finely drawn starting loop, on its first tick.
+- An outline begins at its loop's first point. If that's removed, it begins at the next.
+- An edge splits at most once in a tick, and only when it's longer than half the spacing. A starting
+  edge that's already that long splits at any rate above zero, however small.
+- A point moves at most an eighth of the spacing in a tick, before it's rounded to the grid. A move
+  that would cross something, or leave the grid, is dropped, and the point stays where it is.
+- A loop may lie inside another, and on either side of a boundary.
+- Rings and ancestries are kept for as long as the Growth is.
