@@ -1,3 +1,4 @@
+import ./core/figures { circle, distance, perimeter, traced }
 import ./core/plain { spots, square }
 
 const small = Settings { spacing: 20 }
@@ -321,4 +322,48 @@ test "a loop that's much smaller than the spacing still grows" {
   _ = growth.add_loop(square(0, 0, each(1, 5, 30)))
   for _ in 0..250 { growth.tick(_ => 3.0) }
   expect growth.point_count() > 50
+}
+
+const usual = Settings { spacing: 110, seed: 1 }
+
+fn planted(start: [Spot], settings: Settings = usual) -> Growth {
+  var growth = Growth(settings)
+  _ = growth.add_loop(start)
+  growth
+}
+
+// The outline that a loop has after some ticks at one rate.
+fn after(start: [Spot], ticks: Int, rate: F64) -> List<Spot> {
+  var growth = planted(start)
+  for _ in 0..ticks { growth.tick(_ => rate) }
+  growth.polygons()[0]
+}
+
+test "a finely drawn circle or square doesn't lengthen at a rate of zero" {
+  expect perimeter(after(circle(360), 50, 0.0)) <= 6600.0
+  expect perimeter(after(traced(square(0, 0, 2000), () => 20.0), 50, 0.0)) <= 8400.0
+}
+
+test "a coarse circle hardly lengthens at a tiny rate" {
+  expect perimeter(after(circle(24), 50, 0.01)) <= 6612.0
+}
+
+test "a circle grows at about its rate, however many points it has" {
+  start = circle(each(24, 360, 2000))
+  expect 1.2 <= perimeter(after(start, 50, 1.0)) / perimeter(start) <= 1.73
+}
+
+// The circle of 360, after 50 ticks in which only its right side has grown.
+fn lopsided_circle() -> List<Point> {
+  var growth = planted(circle(360))
+  for _ in 0..50 {
+    tick_and_check(edit growth, [], spot => if spot.x > 500 { 1.0 } else { 0.0 })
+  }
+
+  growth.outlines()[0].points
+}
+
+test "where part of a circle grows, the rest doesn't lengthen" {
+  left = lopsided_circle().filter(point => 90 < point.id < 270).map(point => point.spot)
+  expect 3000.0 < perimeter(left) - distance(left[0], left[left.size - 1]) <= 3460.0
 }
