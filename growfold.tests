@@ -1,4 +1,4 @@
-import ./core/figures { circle, distance, perimeter, traced }
+import ./core/figures { circle, distance, perimeter, roomy_loop, traced }
 import ./core/plain { spots, square }
 
 const small = Settings { spacing: 20 }
@@ -366,4 +366,45 @@ fn lopsided_circle() -> List<Point> {
 test "where part of a circle grows, the rest doesn't lengthen" {
   left = lopsided_circle().filter(point => 90 < point.id < 270).map(point => point.spot)
   expect 3000.0 < perimeter(left) - distance(left[0], left[left.size - 1]) <= 3460.0
+}
+
+table Grain | spacing: i32 {
+  least     | 4
+  jagged    | 9
+  pixels    | 30
+  plotter   | 110
+  fine      | 5000
+}
+
+table Pace | rate: F64 | ticks: Int {
+  still    | 0.0       | 60
+  creeping | 0.001     | 60
+  slow     | 0.15      | 150
+  usual    | 1.0       | 30
+  fast     | 5.0       | 10
+}
+
+test "a loop with room is never longer than its rate allows" (grain: Grain, pace: Pace, seed: u64) {
+  set_time_limit(120s)
+  start = roomy_loop(F64(grain.spacing), seed)
+  var growth = planted(start, Settings { spacing: grain.spacing, seed })
+  var allowed = 1.05 * perimeter(start)
+  for _ in 0..pace.ticks {
+    growth.tick(_ => pace.rate)
+    allowed *= 1.0 + pace.rate / 100.0
+    expect perimeter(growth.polygons()[0]) <= allowed
+  }
+}
+
+test "a loop stops lengthening when its rate drops to zero" (grain: Grain, pace: Pace, seed: u64) {
+  set_time_limit(120s)
+  start = roomy_loop(F64(grain.spacing), seed)
+  var growth = planted(start, Settings { spacing: grain.spacing, seed })
+  for _ in 0..pace.ticks { growth.tick(_ => pace.rate) }
+
+  allowed = 1.05 * perimeter(growth.polygons()[0])
+  for _ in 0..60 {
+    growth.tick(_ => 0.0)
+    expect perimeter(growth.polygons()[0]) <= allowed
+  }
 }

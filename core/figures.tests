@@ -1,7 +1,8 @@
 // Starting shapes for the tests, and plain ways to measure them.
 
 import math { tau }
-import ./geometry { Spot }
+import random
+import ./geometry { Segment, Spot }
 import ./plain { sides }
 
 fn spot_near(x: F64, y: F64) -> Spot {
@@ -34,7 +35,56 @@ pub fn traced(corners: [Spot], step: fn() -> F64) -> List<Spot> {
   points
 }
 
+// A loop that has room at this spacing. It's round or has corners of any sharpness, and its points
+// are spread evenly or not, from a sixteenth of a spacing apart to one for each corner.
+pub fn roomy_loop(spacing: F64, seed: u64) -> List<Spot> {
+  var rng = random.new(seed)
+  loop {
+    corners = if rng.chance(0.25) {
+      circle(rng.between(8, 40), spacing * (2.7 + 3.0 * rng.float()))
+    } else {
+      roomy_corners(spacing, edit rng)
+    }
+
+    finest = spacing * 2.0.pow(-4.0 + 7.0 * rng.float() * rng.float())
+    variety = if rng.chance(0.5) { 1.0 } else { 64.0 }
+    points = traced(corners, () => finest * variety.pow(rng.float()))
+
+    // Rounding to the grid can make the two sides of a corner touch.
+    if plain.is_simple(points) {
+      return if rng.chance(0.5) { points } else { points.reversed() }
+    }
+  }
+}
+
+// Each corner is more than two spacings from every side but its own two.
+fn roomy_corners(spacing: F64, edit rng: random.Rng) -> List<Spot> {
+  loop {
+    (count, start) = (rng.between(3, 10), rng.float())
+    corners = List.filled_by(
+      count,
+      i => spot_toward(
+        start + (F64(i) + 0.4 * rng.float()) / F64(count),
+        spacing * (3.5 + 10.0 * rng.float().powi(3)),
+      ),
+    )
+
+    if sides(corners).all(side => corners.all(corner => {
+      corner == side.from or corner == side.to or distance_to_side(corner, side) > 2.0 * spacing
+    })) {
+      return corners
+    }
+  }
+}
+
 pub fn distance(a: Spot, b: Spot) -> F64 { (F64(a.x) - F64(b.x)).hypot(F64(a.y) - F64(b.y)) }
+
+fn distance_to_side(spot: Spot, side: Segment) -> F64 {
+  (x, y) = (F64(spot.x) - F64(side.from.x), F64(spot.y) - F64(side.from.y))
+  (dx, dy) = (F64(side.to.x) - F64(side.from.x), F64(side.to.y) - F64(side.from.y))
+  share = ((x * dx + y * dy) / (dx * dx + dy * dy)).clamp(0.0, 1.0)
+  (x - share * dx).hypot(y - share * dy)
+}
 
 pub fn perimeter(polygon: [Spot]) -> F64 {
   sides(polygon).sum(side => distance(side.from, side.to))
