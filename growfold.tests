@@ -1,4 +1,4 @@
-import ./core/figures { circle, distance, perimeter, roomy_loop, traced }
+import ./core/figures { circle, distance, perimeter, roomy_loop, traced, turns }
 import ./core/plain { spots, square }
 
 const small = Settings { spacing: 20 }
@@ -407,4 +407,13 @@ test "a loop stops lengthening when its rate drops to zero" (grain: Grain, pace:
     growth.tick(_ => 0.0)
     expect perimeter(growth.polygons()[0]) <= allowed
   }
+}
+
+test "a coral folds smoothly at the advised rates, even from a square" {
+  set_time_limit(120s)
+  (rate, ticks) = each((0.5, 700), (3.0, 200))
+  coral = after(square(0, 0, 600), ticks, rate)
+  angles = turns(coral)
+  expect perimeter(coral) > 15_000.0
+  expect angles.sum() / F64(angles.size) < 22.0 and angles.all(angle => angle < 80.0)
 }

@@ -89,3 +89,14 @@ fn distance_to_side(spot: Spot, side: Segment) -> F64 {
 pub fn perimeter(polygon: [Spot]) -> F64 {
   sides(polygon).sum(side => distance(side.from, side.to))
 }
+
+// How sharply a closed line turns at each point, in degrees.
+pub fn turns(polygon: [Spot]) -> List<F64> {
+  headings = sides(polygon).map(side => {
+    (F64(side.to.y) - F64(side.from.y)).atan2(F64(side.to.x) - F64(side.from.x))
+  })
+
+  List.filled_by(headings.size, i => {
+    (headings[(i + 1) % headings.size] - headings[i]).cos().acos().to_degrees()
+  })
+}
