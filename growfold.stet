@@ -3,7 +3,8 @@
 part proofs/outlines
 
 import random
-import ./core/forces { Body, Scale }
+import ./core/body { Body }
+import ./core/forces { Scale }
 import ./core/geometry { Segment, doubles_back, meet }
 import ./core/loops { Loops }
 import ./core/segment_index { Search }
@@ -103,7 +104,7 @@ export fn Growth.add_loop(edit self, spots: [Spot]) -> Size fails Refusal {
   @loops.add_loop(corners)
   for at, corner in corners {
     (position, next) = (Vector.at(corner), Vector.at(corners[(at + 1) % corners.size]))
-    @bodies.push(Body { position, rest_length: next.minus(position).length() })
+    @bodies.push(Body { position, rest_length: position.distance_to(next) })
     @ancestries.push(Ancestry {
       born: @ticks,
       parents: none,
@@ -187,9 +188,11 @@ fn Growth.prune(edit self, id: Size) {
   is_squeezed = (node.previous < id and @length_after(node.previous) < @scale.shortest_edge)
     or (node.next < id and @length_after(id) < @scale.shortest_edge)
   if is_squeezed and @loops.remove(id) {
-    @bodies[node.previous].rest_length += @bodies[id].rest_length
+    @bodies[node.previous].join(@bodies[id], @bodies[node.next])
   }
 }
+
+fn Growth.is_starting_point(self, id: Size) -> Bool { @ancestries[id].parents is none }
 
 // Chooses where an edge would gain a point. That's near the middle of a short edge, and almost
 // anywhere on a long one, so that it finds a small patch of growth that it passes through.
@@ -204,18 +207,23 @@ fn Growth.bud(edit self, id: Size) -> Spot {
 
 // Lengthens the edge after a point, and splits it at `spot` once it's long enough.
 fn Growth.grow(edit self, id: Size, spot: Spot, rate: F64) {
-  length = @length_after(id)
-  rest_length = @bodies[id].lengthened(length, rate)
-  @bodies[id].rest_length = rest_length
-  if min(length, rest_length) <= @scale.longest_edge { return }
-  if not @loops.insert_after(id, spot) { return }
+  @bodies[id].lengthen(@length_after(id), rate)
+  next = @loops.nodes[id].next
+  if not @is_ready_to_split(id) or not @loops.insert_after(id, spot) { return }
 
-  new_id = @bodies.size
-  @bodies.push(Body { ..@bodies[id], position: Vector.at(spot) })
-  @ancestries.push(@child_of(Parents { before: id, after: @loops.nodes[new_id].next }))
-  (before, after) = (@length_after(id), @length_after(new_id))
-  @bodies[id].rest_length = rest_length * before / (before + after)
-  @bodies[new_id].rest_length = rest_length * after / (before + after)
+  added = @bodies[id].split(Vector.at(spot), @bodies[next])
+  @bodies.push(added)
+  @ancestries.push(@child_of(Parents { before: id, after: next }))
+}
+
+fn Growth.is_ready_to_split(self, id: Size) -> Bool {
+  (body, next) = (@bodies[id], @loops.nodes[id].next)
+  length = min(@length_after(id), body.rest_length)
+  if not (@is_starting_point(id) and @is_starting_point(next)) {
+    return length > @scale.longest_new_edge
+  }
+
+  length > @scale.longest_edge
 }
 
 fn Growth.child_of(self, parents: Parents) -> Ancestry {
@@ -225,7 +233,7 @@ fn Growth.child_of(self, parents: Parents) -> Ancestry {
 }
 
 fn Growth.length_after(self, id: Size) -> F64 {
-  @bodies[@loops.nodes[id].next].position.minus(@bodies[id].position).length()
+  @bodies[id].position.distance_to(@bodies[@loops.nodes[id].next].position)
 }
 
 // Returns an outline for each loop, in the order that the loops were added.

@@ -10,7 +10,10 @@ pub fn Vector.plus(self, other: Vector) -> Vector { Vector { x: @x + other.x, y:
 pub fn Vector.minus(self, other: Vector) -> Vector { Vector { x: @x - other.x, y: @y - other.y } }
 pub fn Vector.times(self, factor: F64) -> Vector { Vector { x: @x * factor, y: @y * factor } }
 pub fn Vector.dot(self, other: Vector) -> F64 { @x * other.x + @y * other.y }
+pub fn Vector.cross(self, other: Vector) -> F64 { @x * other.y - @y * other.x }
 pub fn Vector.length(self) -> F64 { @dot(self).sqrt() }
+pub fn Vector.distance_to(self, other: Vector) -> F64 { other.minus(self).length() }
+pub fn Vector.perpendicular(self) -> Vector { Vector { x: -@y, y: @x } }
 
 // Returns none beyond the edge of the grid.
 pub fn Vector.nearest_spot(self) -> Spot? {

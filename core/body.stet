@@ -1,0 +1,59 @@
+// What the forces need to know about a point, and about the edge that starts there.
+
+import ./vector { Vector }
+
+// These were chosen by eye. With much less squeeze, a smooth line is slow to start folding.
+const most_squeeze = 1.3
+const most_crowding = 0.3
+
+pub data Body {
+  // The point is drawn at the nearest spot. Keeping the fraction lets slow movement add up.
+  position: Vector,
+  velocity: Vector = Vector {},
+  // The length that the edge from this point would have if nothing pushed or pulled it.
+  rest_length: F64,
+  // How hard other lines press on it from the sides.
+  crowding: F64 = 0.0,
+  // Its position in its loop's latest Lap.
+  place: Size = 0,
+}
+
+// Gives the edge a tick of growth. Crowding slows growth and then stops it, so a full boundary
+// settles down. However high the rate, an edge can't outgrow its real length by much, since it
+// would crumple before it had time to move.
+pub fn Body.lengthen(edit self, length: F64, rate: F64) {
+  room = 1.0 - @crowding / most_crowding
+  if room <= 0.0 { return }
+  @rest_length =
+    max(@rest_length, min(@rest_length * (1.0 + 0.01 * rate * room), length * most_squeeze))
+}
+
+// Divides the edge to `next` at a new point, and returns that point's body.
+pub fn Body.split(edit self, position: Vector, next: Body) -> Body {
+  before = @position.distance_to(position)
+  share = before / (before + position.distance_to(next.position))
+  var added = Body { ..self, position }
+  added.scale_edge(1.0 - share)
+  @scale_edge(share)
+  added
+}
+
+// Takes over the edge of the following point, which has been removed. The joined edge cuts a
+// corner, and would swell if it kept the length of the way around.
+pub fn Body.join(edit self, removed: Body, next: Body) {
+  way_around = @position.distance_to(removed.position) + removed.position.distance_to(next.position)
+  @rest_length += removed.rest_length
+  @scale_edge(@position.distance_to(next.position) / way_around)
+}
+
+fn Body.scale_edge(edit self, factor: F64) { @rest_length *= factor }
+
+// The angle by which the line turns here.
+pub fn Body.bend(self, previous: Body, next: Body) -> F64 {
+  turn(previous.position, @position, next.position)
+}
+
+fn turn(from: Vector, via: Vector, to: Vector) -> F64 {
+  (incoming, outgoing) = (via.minus(from), to.minus(via))
+  incoming.cross(outgoing).atan2(incoming.dot(outgoing))
+}
