@@ -159,7 +159,7 @@ export fn Growth.tick(edit self, rate_at: fn(Spot) -> F64) {
   for id in ids {
     spot = @bud(id)
     rate = ask_rate(spot, rate_at)
-    if rate > 0.0 { @grow(id, spot, rate) }
+    if rate > 0.0 { @grow(id, spot, rate) } else { @bodies[id].pause(@length_after(id)) }
   }
 
   if @ticks_per_ring > 0 and @ticks % @ticks_per_ring == 0 {

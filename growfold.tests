@@ -402,11 +402,29 @@ test "a loop stops lengthening when its rate drops to zero" (grain: Grain, pace:
   var growth = planted(start, Settings { spacing: grain.spacing, seed })
   for _ in 0..pace.ticks { growth.tick(_ => pace.rate) }
 
+  // A tick moves before it asks for rates, so this one still shows the last tick's growth.
+  growth.tick(_ => 0.0)
   allowed = 1.05 * perimeter(growth.polygons()[0])
   for _ in 0..60 {
     growth.tick(_ => 0.0)
     expect perimeter(growth.polygons()[0]) <= allowed
   }
+}
+
+test "a rate that comes and goes still adds up" {
+  period = each(1, 10)
+  var growth = planted(circle(60))
+  for tick in 0..300 { growth.tick(_ => F64(tick / period % 2)) }
+  expect perimeter(growth.polygons()[0]) > 2.0 * perimeter(circle(60))
+}
+
+test "a full pen stays full when its rate drops to zero" {
+  var growth = planted(square(0, 0, 40), small)
+  growth.add_boundary(square(-50, -50, 140), true)
+  for _ in 0..600 { growth.tick(_ => 3.0) }
+  full = perimeter(growth.polygons()[0])
+  for _ in 0..200 { growth.tick(_ => 0.0) }
+  expect 0.95 < perimeter(growth.polygons()[0]) / full < 1.05
 }
 
 test "a coral folds smoothly at the advised rates, even from a square" {

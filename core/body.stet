@@ -12,6 +12,10 @@ pub data Body {
   velocity: Vector = Vector {},
   // The length that the edge from this point would have if nothing pushed or pulled it.
   rest_length: F64,
+  // Whether the edge grew in the last tick.
+  is_growing: Bool = false,
+  // Growth that it had no time to take up before its rate dropped to zero.
+  withheld_length: F64 = 0.0,
   // How hard other lines press on it from the sides.
   crowding: F64 = 0.0,
   // Its position in its loop's latest Lap.
@@ -23,9 +27,24 @@ pub data Body {
 // would crumple before it had time to move.
 pub fn Body.lengthen(edit self, length: F64, rate: F64) {
   room = 1.0 - @crowding / most_crowding
-  if room <= 0.0 { return }
+  @is_growing = room > 0.0
+  if not @is_growing { return }
+
+  @rest_length += replace(edit @withheld_length, 0.0)
   @rest_length =
     max(@rest_length, min(@rest_length * (1.0 + 0.01 * rate * room), length * most_squeeze))
+}
+
+// Stops the edge at the length that it has reached. The rest of its growth is kept for later, so
+// that a rate which comes and goes still adds up.
+pub fn Body.pause(edit self, length: F64) {
+  if @is_growing and length < @rest_length {
+    @withheld_length += @rest_length - length
+    @rest_length = length
+    @velocity = Vector {}
+  }
+
+  @is_growing = false
 }
 
 // Divides the edge to `next` at a new point, and returns that point's body.
@@ -43,10 +62,14 @@ pub fn Body.split(edit self, position: Vector, next: Body) -> Body {
 pub fn Body.join(edit self, removed: Body, next: Body) {
   way_around = @position.distance_to(removed.position) + removed.position.distance_to(next.position)
   @rest_length += removed.rest_length
+  @withheld_length += removed.withheld_length
   @scale_edge(@position.distance_to(next.position) / way_around)
 }
 
-fn Body.scale_edge(edit self, factor: F64) { @rest_length *= factor }
+fn Body.scale_edge(edit self, factor: F64) {
+  @rest_length *= factor
+  @withheld_length *= factor
+}
 
 // The angle by which the line turns here.
 pub fn Body.bend(self, previous: Body, next: Body) -> F64 {
