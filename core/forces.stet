@@ -31,11 +31,12 @@ pub data Scale {
 }
 
 pub fn Scale.new(spacing: F64) -> Scale {
+  // Edges of less than two grid units would be a staircase, which is longer than the line itself.
   Scale {
     reach: spacing * 1.25,
-    longest_edge: spacing / 2.0,
-    longest_new_edge: spacing * 0.6,
-    shortest_edge: spacing / 8.0,
+    longest_edge: max(spacing / 2.0, 4.0),
+    longest_new_edge: max(spacing * 0.6, 4.0),
+    shortest_edge: max(spacing / 8.0, 2.0),
     longest_step: spacing / 8.0,
     longest_lever: spacing / 3.0,
   }
