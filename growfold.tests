@@ -1,4 +1,6 @@
-import ./core/figures { circle, distance, perimeter, roomy_loop, traced, turns }
+import ./core/figures {
+  circle, distance, furthest_from, letter_f, perimeter, roomy_loop, star, traced, turns,
+}
 import ./core/plain { spots, square }
 
 const small = Settings { spacing: 20 }
@@ -434,4 +436,38 @@ test "a coral folds smoothly at the advised rates, even from a square" {
   angles = turns(coral)
   expect perimeter(coral) > 15_000.0
   expect angles.sum() / F64(angles.size) < 22.0 and angles.all(angle => angle < 80.0)
+}
+
+fn expect_same_shape(start: [Spot], now: [Spot], spacing: i32) {
+  expect furthest_from(start, now) <= F64(spacing)
+  expect furthest_from(now, start) <= F64(spacing)
+  expect perimeter(now) <= 1.05 * perimeter(start)
+}
+
+fn expect_to_keep_its_shape(start: [Spot]) {
+  var growth = planted(start)
+  for tick in 1..=2000 {
+    growth.tick(_ => 0.0)
+    if tick is 50 | 200 | 2000 {
+      expect_same_shape(start, growth.polygons()[0], usual.spacing)
+    }
+  }
+}
+
+test "a circle keeps its shape at a rate of zero" {
+  set_time_limit(120s)
+  expect_to_keep_its_shape(circle(each(60, 120, 360, 2000)))
+}
+
+test "a finely drawn square keeps its shape at a rate of zero" {
+  set_time_limit(120s)
+  expect_to_keep_its_shape(traced(square(0, 0, 2000), () => 20.0))
+}
+
+test "a star keeps its shape at a rate of zero" { expect_to_keep_its_shape(star) }
+
+test "a letter keeps its shape at a rate of zero, however it's drawn" {
+  set_time_limit(120s)
+  letter = if each(false, true) { traced(letter_f, () => 20.0) } else { letter_f }
+  expect_to_keep_its_shape(if each(false, true) { letter.reversed() } else { letter })
 }

@@ -18,6 +18,32 @@ pub fn circle(count: Size, radius: F64 = 1000.0) -> List<Spot> {
   List.filled_by(count, i => spot_toward(F64(i) / F64(count), radius))
 }
 
+pub const star: List<Spot> = plain.spots([
+  (0, 1500),
+  (353, 485),
+  (1427, 464),
+  (571, -185),
+  (882, -1214),
+  (0, -600),
+  (-882, -1214),
+  (-571, -185),
+  (-1427, 464),
+  (-353, 485),
+])
+
+pub const letter_f: List<Spot> = plain.spots([
+  (0, 0),
+  (2400, 0),
+  (2400, 600),
+  (700, 600),
+  (700, 1300),
+  (1900, 1300),
+  (1900, 1900),
+  (700, 1900),
+  (700, 3200),
+  (0, 3200),
+])
+
 // The same polygon, with points along its sides. `step` gives the distance to each from the last.
 pub fn traced(corners: [Spot], step: fn() -> F64) -> List<Spot> {
   var points = List<Spot>()
@@ -84,6 +110,19 @@ fn distance_to_side(spot: Spot, side: Segment) -> F64 {
   (dx, dy) = (F64(side.to.x) - F64(side.from.x), F64(side.to.y) - F64(side.from.y))
   share = ((x * dx + y * dy) / (dx * dx + dy * dy)).clamp(0.0, 1.0)
   (x - share * dx).hypot(y - share * dy)
+}
+
+// How far from a closed line the furthest of the spots is.
+pub fn furthest_from(polygon: [Spot], spots: [Spot]) -> F64 {
+  edges = sides(polygon)
+  var furthest = 0.0
+  for spot in spots {
+    var nearest = F64.infinity()
+    for edge in edges { nearest = min(nearest, distance_to_side(spot, edge)) }
+    furthest = max(furthest, nearest)
+  }
+
+  furthest
 }
 
 pub fn perimeter(polygon: [Spot]) -> F64 {
