@@ -471,3 +471,46 @@ test "a letter keeps its shape at a rate of zero, however it's drawn" {
   letter = if each(false, true) { traced(letter_f, () => 20.0) } else { letter_f }
   expect_to_keep_its_shape(if each(false, true) { letter.reversed() } else { letter })
 }
+
+// The nudge is a tick of almost no growth. It shows up a shape that's only balanced until something
+// touches it.
+test "any loop with room keeps its shape, anywhere on the grid" (
+  grain: Grain,
+  is_far_out: Bool,
+  is_nudged: Bool,
+  seed: u64,
+) {
+  set_time_limit(120s)
+  shift: i32 = if is_far_out { 2_000_000_000 } else { 0 }
+  start =
+    roomy_loop(F64(grain.spacing), seed).map(spot => Spot { x: spot.x + shift, y: spot.y - shift })
+  var growth = planted(start, Settings { spacing: grain.spacing, seed })
+  if is_nudged { growth.tick(_ => 0.01) }
+  for _ in 0..500 { growth.tick(_ => 0.0) }
+  expect_same_shape(start, growth.polygons()[0], grain.spacing)
+}
+
+test "a spike stays as it was drawn, however sharp it is" {
+  set_time_limit(120s)
+  step = each(19.0, 40.0, 700.0)
+  start = traced(spots([(0, 0), (each(i32(1000), 4000, 9000), 300), (0, 600)]), () => step)
+  expect furthest_from(start, after(start, 300, 0.0)) <= 1.0
+}
+
+test "the corners of a shape hold while a patch of it grows" {
+  var growth = planted(if each(false, true) { traced(letter_f, () => 20.0) } else { letter_f })
+  for _ in 0..50 {
+    growth.tick(spot => if spot.x < 300 and 1400 < spot.y < 1800 { 3.0 } else { 0.0 })
+  }
+
+  expect perimeter(growth.polygons()[0]) > perimeter(letter_f) + 200.0
+  expect furthest_from(growth.polygons()[0], letter_f) <= 110.0
+  expect turns(growth.polygons()[0]).count(angle => 80.0 < angle < 100.0) >= letter_f.size
+}
+
+test "the sides of a narrow slot push each other apart at a rate of zero" {
+  slot = spots([(2000, 980), (500, 980), (500, 1020), (2000, 1020), (2000, 2000), (0, 2000)])
+  corners = spots([(0, 0), (2000, 0)]) + slot
+  opened = after(traced(corners, () => 40.0), 200, 0.0)
+  expect opened.all(spot => spot.x < 1000 or (spot.y - 1000).abs() > 50)
+}
