@@ -104,7 +104,7 @@ export fn Growth.add_loop(edit self, spots: [Spot]) -> Size fails Refusal {
   @loops.add_loop(corners)
   for at, corner in corners {
     (position, next) = (Vector.at(corner), Vector.at(corners[(at + 1) % corners.size]))
-    @bodies.push(Body { position, rest_length: position.distance_to(next) })
+    @bodies.push(Body { position, rest_length: position.distance_to(next), drawn: position })
     @ancestries.push(Ancestry {
       born: @ticks,
       parents: none,
@@ -207,8 +207,11 @@ fn Growth.bud(edit self, id: Size) -> Spot {
 
 // Lengthens the edge after a point, and splits it at `spot` once it's long enough.
 fn Growth.grow(edit self, id: Size, spot: Spot, rate: F64) {
-  @bodies[id].lengthen(@length_after(id), rate)
-  next = @loops.nodes[id].next
+  (next, length) = (@loops.nodes[id].next, @length_after(id))
+  @bodies[id].lengthen(length, rate)
+
+  // A long edge forgets nothing, since its corner may be far from where it's growing.
+  if length <= @scale.longest_new_edge { @bodies[id].forget(rate, @bodies[next], @rng.float()) }
   if not @is_ready_to_split(id) or not @loops.insert_after(id, spot) { return }
 
   added = @bodies[id].split(Vector.at(spot), @bodies[next])

@@ -6,6 +6,12 @@ import ./vector { Vector }
 const most_squeeze = 1.3
 const most_crowding = 0.3
 
+// The drawn shape is forgotten by the time that an edge has been asked to grow by this much.
+const growth_to_forget = 0.1
+
+// How hard a point is shaken while it forgets, as a share of its edge's length.
+const wobble = 0.2
+
 pub data Body {
   // The point is drawn at the nearest spot. Keeping the fraction lets slow movement add up.
   position: Vector,
@@ -18,6 +24,10 @@ pub data Body {
   withheld_length: F64 = 0.0,
   // How hard other lines press on it from the sides.
   crowding: F64 = 0.0,
+  // Where it belongs on the starting line.
+  drawn: Vector,
+  // How much it still holds to the starting line's shape. Growth takes this from 1 down to 0.
+  memory: F64 = 1.0,
   // Its position in its loop's latest Lap.
   place: Size = 0,
 }
@@ -47,11 +57,20 @@ pub fn Body.pause(edit self, length: F64) {
   @is_growing = false
 }
 
+// Lets go of some of the drawn shape, so that a coral isn't left with its starting corners. The
+// point also wobbles, by `chance` from 0 to 1, since a dead straight line would never fold.
+pub fn Body.forget(edit self, rate: F64, next: Body, chance: F64) {
+  lost = min(@memory, 0.01 * rate / growth_to_forget)
+  @memory -= lost
+  sideways = next.position.minus(@position).perpendicular()
+  @velocity = @velocity.plus(sideways.times(wobble * lost * (chance - 0.5)))
+}
+
 // Divides the edge to `next` at a new point, and returns that point's body.
 pub fn Body.split(edit self, position: Vector, next: Body) -> Body {
   before = @position.distance_to(position)
   share = before / (before + position.distance_to(next.position))
-  var added = Body { ..self, position }
+  var added = Body { ..self, position, drawn: @drawn.toward(next.drawn, share) }
   added.scale_edge(1.0 - share)
   @scale_edge(share)
   added
@@ -71,9 +90,10 @@ fn Body.scale_edge(edit self, factor: F64) {
   @withheld_length *= factor
 }
 
-// The angle by which the line turns here.
+// The angle by which the line turns here, beyond what it remembers of the turn that was drawn.
 pub fn Body.bend(self, previous: Body, next: Body) -> F64 {
-  turn(previous.position, @position, next.position)
+  angle = turn(previous.position, @position, next.position)
+  if @memory > 0.0 { angle - @memory * turn(previous.drawn, @drawn, next.drawn) } else { angle }
 }
 
 fn turn(from: Vector, via: Vector, to: Vector) -> F64 {

@@ -78,15 +78,15 @@ fn bending_moment(loops: Loops, bodies: [Body], id: Size, scale: Scale) -> F64 {
   after = body.position.distance_to(next.position)
 
   // A joint has to be limp if either edge is short, or it would shake. Others are all equally
-  // stiff, so that folds bend evenly.
+  // stiff, so that folds bend evenly, but a drawn corner also has to hold up its long edges.
   span = 2.0 * before * after / (before + after)
   lever = min(span, scale.longest_lever)
-  stiffness * lever * lever * body.bend(previous, next)
+  stiffness * lever * (lever + body.memory * (span - lever)) * body.bend(previous, next)
 }
 
 // The force of an edge on its first point. Its second point feels the opposite. The edge springs
 // toward its rest length, and is turned by the moments at its ends. These are the forces of a real
-// wire, which only loses energy.
+// wire, which only loses energy. With any others, some unevenly drawn shapes crawl away.
 fn edge_pull(from: Body, to: Body, moment: F64) -> Vector {
   // Neighbors are drawn at different spots, so the length is never zero.
   offset = to.position.minus(from.position)

@@ -2,17 +2,35 @@
 // own next few edges, and if those pushed as other lines do, they would stretch it without growth.
 
 import ./body { Body }
+import ./vector { Vector }
 
 // A fold is too tight if the way across it is less than this share of the way around.
 const tightest_fold = 0.8
 
+// A drawn detour that's no longer than this many reaches is just a corner, whatever its shape.
+const longest_corner = 3.0
+
+// Rounding two points to the grid can bring them nearly this much closer.
+const rounding = 1.5
+
 // A place on the line. The totals are counted from the loop's first point.
-data Mark { length: F64 = 0.0, rest_length: F64 = 0.0 }
+data Mark {
+  length: F64 = 0.0,
+  rest_length: F64 = 0.0,
+  // The area that the drawn line has swept out around that first point.
+  drawn_area: F64 = 0.0,
+  // This is relative to the first point too, so that areas stay exact far out on the grid.
+  drawn: Vector = Vector {},
+  memory: F64,
+}
 
 fn Mark.toward(self, next: Mark, fraction: F64) -> Mark {
   Mark {
     length: @length + (next.length - @length) * fraction,
     rest_length: @rest_length + (next.rest_length - @rest_length) * fraction,
+    drawn_area: @drawn_area + (next.drawn_area - @drawn_area) * fraction,
+    drawn: @drawn.toward(next.drawn, fraction),
+    memory: @memory,
   }
 }
 
@@ -21,13 +39,18 @@ pub type Lap { marks: List<Mark> }
 
 // Measures the loop through these points, and gives each its place.
 pub fn Lap.measure(ids: [Size], edit bodies: [Body]) -> Lap {
-  var marks: List<Mark> = [Mark {}]
+  origin = bodies[ids[0]].drawn
+  var marks: List<Mark> = [Mark { memory: bodies[ids[0]].memory }]
   for place, id in ids {
     bodies[id].place = place
     (mark, next) = (marks[place], bodies[ids[(place + 1) % ids.size]])
+    drawn = next.drawn.minus(origin)
     marks.push(Mark {
       length: mark.length + bodies[id].position.distance_to(next.position),
       rest_length: mark.rest_length + bodies[id].rest_length,
+      drawn_area: mark.drawn_area + mark.drawn.cross(drawn) / 2.0,
+      drawn,
+      memory: next.memory,
     })
   }
 
@@ -49,5 +72,20 @@ pub fn Lap.wanted_gap(self, point: Body, edge: Body, fraction: F64, gap: F64, re
   // A squeezed line spreads out until it has its rest length, which is what makes it fold.
   spread_gap = min(reach, gap * rest_length / length)
   fold_gap = min(reach, tightest_fold * rest_length)
-  max(spread_gap, fold_gap)
+  memory = max(here.memory, there.memory)
+  if memory == 0.0 { return max(spread_gap, fold_gap) }
+
+  drawn_gap = here.drawn.distance_to(there.drawn)
+  swept = there.drawn_area - here.drawn_area - laps * whole.drawn_area
+  pocket = (swept + there.drawn.cross(here.drawn) / 2.0).abs()
+  if not runs_on(rest_length, drawn_gap, pocket, reach) { return reach }
+
+  max(spread_gap, fold_gap + memory * (min(reach, drawn_gap - rounding) - fold_gap))
+}
+
+// Whether a stretch of line just runs on, straight or round a corner, given the gap between its
+// ends and the area of the pocket behind that gap. However sharp a corner is, that area is at most
+// a quarter of the gap times the length. A deep slot's is nearly a half, and a neck's is more.
+fn runs_on(length: F64, gap: F64, pocket: F64, reach: F64) -> Bool {
+  length <= longest_corner * reach or pocket <= 0.375 * gap * length
 }

@@ -15,6 +15,10 @@ pub fn Vector.length(self) -> F64 { @dot(self).sqrt() }
 pub fn Vector.distance_to(self, other: Vector) -> F64 { other.minus(self).length() }
 pub fn Vector.perpendicular(self) -> Vector { Vector { x: -@y, y: @x } }
 
+pub fn Vector.toward(self, other: Vector, fraction: F64) -> Vector {
+  @plus(other.minus(self).times(fraction))
+}
+
 // Returns none beyond the edge of the grid.
 pub fn Vector.nearest_spot(self) -> Spot? {
   Spot { x: try i32.of(try @x.round().to_int()), y: try i32.of(try @y.round().to_int()) }
