@@ -370,6 +370,19 @@ test "where part of a circle grows, the rest doesn't lengthen" {
   expect 3000.0 < perimeter(left) - distance(left[0], left[left.size - 1]) <= 3460.0
 }
 
+test "where part of a finely drawn circle grows, it gains points there" {
+  points = lopsided_circle()
+  expect points.size > 360
+  expect points.all(point => point.id < 360 or point.spot.x > 500)
+}
+
+test "a circle has gained points by the time it has doubled, however finely it's drawn" {
+  start = circle(each(24, 100, 150, 250, 360, 450, 700, 2000))
+  var growth = planted(start)
+  while perimeter(growth.polygons()[0]) < 2.0 * perimeter(start) { growth.tick(_ => 1.0) }
+  expect growth.outlines()[0].points.count(point => point.id >= start.size) > 100
+}
+
 table Grain | spacing: i32 {
   least     | 4
   jagged    | 9
