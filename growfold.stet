@@ -17,6 +17,9 @@ pub type Refusal = sheet.Refusal
 // With less room than this, the grid is too coarse for an edge to split.
 export const min_spacing = 4
 
+// A short starting edge gains its first point once it has grown by this factor.
+const first_split_growth = 1.6
+
 pub data Settings {
   // Lines that are closer than this push each other away, so folds are about this wide. It's in
   // grid units, and has to be at least `min_spacing`.
@@ -185,8 +188,9 @@ fn Growth.advance(edit self, id: Size) {
 // Removes a point that has been squeezed against a neighbor. Of the two, the younger one goes.
 fn Growth.prune(edit self, id: Size) {
   node = @loops.nodes[id]
-  is_squeezed = (node.previous < id and @length_after(node.previous) < @scale.shortest_edge)
-    or (node.next < id and @length_after(id) < @scale.shortest_edge)
+  shortest = if @is_starting_point(id) { @scale.shortest_edge } else { @scale.shortest_new_edge }
+  is_squeezed = (node.previous < id and @length_after(node.previous) < shortest)
+    or (node.next < id and @length_after(id) < shortest)
   if is_squeezed and @loops.remove(id) {
     @bodies[node.previous].join(@bodies[id], @bodies[node.next])
   }
@@ -226,7 +230,9 @@ fn Growth.is_ready_to_split(self, id: Size) -> Bool {
     return length > @scale.longest_new_edge
   }
 
-  length > @scale.longest_edge
+  // A finely drawn line would have to grow several times over before any of its edges was long.
+  drawn_length = max(body.drawn.distance_to(@bodies[next].drawn), @scale.shortest_edge)
+  length > @scale.longest_edge or body.rest_length > first_split_growth * drawn_length
 }
 
 fn Growth.child_of(self, parents: Parents) -> Ancestry {

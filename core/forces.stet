@@ -22,8 +22,10 @@ pub data Scale {
   longest_edge: F64,
   // Any other growing edge splits when it's longer than this.
   longest_new_edge: F64,
-  // An edge that's squeezed below this loses a point.
+  // A starting point is removed when it's closer than this to an older neighbor.
   shortest_edge: F64,
+  // Any other point is removed when it's this close.
+  shortest_new_edge: F64,
   // The furthest that a point moves in one tick.
   longest_step: F64,
   // A joint gets stiffer with the length of its edges, up to this.
@@ -37,6 +39,7 @@ pub fn Scale.new(spacing: F64) -> Scale {
     longest_edge: max(spacing / 2.0, 4.0),
     longest_new_edge: max(spacing * 0.6, 4.0),
     shortest_edge: max(spacing / 8.0, 2.0),
+    shortest_new_edge: spacing / 16.0,
     longest_step: spacing / 8.0,
     longest_lever: spacing / 3.0,
   }
