@@ -145,8 +145,7 @@ export fn Growth.tick(edit self, rate_at: fn(Spot) -> F64) {
 
   @ticks += 1
 
-  // Pruning comes first, or the points of a finely drawn starting loop would fling each other
-  // apart.
+  // Pruning comes first, since the forces take far longer on a finely drawn starting loop.
   for id in @loops.all_points() { @prune(id) }
 
   // All the forces are found before anything moves, or points would drift along their loops.

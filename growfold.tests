@@ -426,6 +426,27 @@ test "a loop stops lengthening when its rate drops to zero" (grain: Grain, pace:
   }
 }
 
+test "where part of any loop grows, the rest doesn't lengthen" (grain: Grain, seed: u64) {
+  set_time_limit(120s)
+  start = roomy_loop(F64(grain.spacing), seed)
+  var growth = planted(start, Settings { spacing: grain.spacing, seed })
+  for _ in 0..60 {
+    growth.tick(spot => if spot.x > 2 * grain.spacing { 1.0 } else { 0.0 })
+  }
+
+  points = growth.outlines()[0].points
+  var was = 0.0, now = 0.0
+  for at, from in points {
+    to = points[(at + 1) % points.size]
+    if start.get(from.id) is some(a) and start.get(to.id) is some(b) and a.x < 0 and b.x < 0 {
+      was += distance(a, b)
+      now += distance(from.spot, to.spot)
+    }
+  }
+
+  expect now <= 1.05 * was
+}
+
 test "a rate that comes and goes still adds up" {
   period = each(1, 10)
   var growth = planted(circle(60))
