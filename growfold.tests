@@ -548,3 +548,10 @@ test "the sides of a narrow slot push each other apart at a rate of zero" {
   opened = after(traced(corners, () => 40.0), 200, 0.0)
   expect opened.all(spot => spot.x < 1000 or (spot.y - 1000).abs() > 50)
 }
+
+test "a spike isn't taken for a slot where the grid makes its sides uneven" {
+  start = traced(spots([(0, 0), (each(i32(130), 170), 37), (-5, 24)]), () => 6.6)
+  var growth = planted(start, Settings { spacing: 4 })
+  for _ in 0..300 { growth.tick(_ => 0.0) }
+  expect growth.polygons()[0] == start
+}

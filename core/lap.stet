@@ -87,5 +87,5 @@ pub fn Lap.wanted_gap(self, point: Body, edge: Body, fraction: F64, gap: F64, re
 // ends and the area of the pocket behind that gap. However sharp a corner is, that area is at most
 // a quarter of the gap times the length. A deep slot's is nearly a half, and a neck's is more.
 fn runs_on(length: F64, gap: F64, pocket: F64, reach: F64) -> Bool {
-  length <= longest_corner * reach or pocket <= 0.375 * gap * length
+  length <= longest_corner * reach or pocket <= 0.375 * (gap + rounding) * length
 }
