@@ -1,11 +1,12 @@
 # Notes
 
 ## Open questions
-- **May growth rings cross each other?** The spec forbids crossings between outlines. That's taken
-  to mean the outlines of one tick. A ring is a true copy of an earlier tick, and folds move
-  sideways as they grow, so a ring may cross another ring or today's outline.
-- **Does a rate of zero also hold a line still?** The spec only says that it gains no points there.
-  So it can still be pushed and smoothed. To keep a shape fixed, make it a boundary.
+- **Is the limit on growth counted from a loop's start?** It's taken so. A smooth line is squeezed
+  for some ticks before it buckles, and then catches up. Over those later ticks alone, it can gain
+  about 20% more than its rate. So can one whose rate is lowered, unless that's to zero.
+- **When are two sides of a loop just a corner, and not another part?** It's taken to be when they
+  narrow steadily to a point, however sharp, or are less than 3¾ spacings apart along the line. The
+  sides of a deeper slot or of a neck push each other, unless they're under 5 grid units apart.
 
 ## Rules that must always hold
 1. No outline crosses or touches itself, another outline or a boundary, on the integer grid.
@@ -16,14 +17,29 @@
    keeps its id, its birth and its parents.
 6. A loop or a boundary that's refused changes nothing.
 7. The same seed and the same calls give the same drawing.
+8. A shape that has room, and that I don't ask to grow, stays the shape that I drew. For any number
+   of ticks, its outline and its starting points stay within one spacing of each other's line, and
+   it gets at most 5% longer.
+9. A line with room grows no faster than my rate says, however many points I drew it with. At a rate
+   of r, that's r% a tick, compounded, with 5% on top of the total.
+10. Where just part of a loop grows, the rest doesn't lengthen or fold of its own accord.
+
+A loop has room if it's at least five spacings across, and no boundary, other loop or other part of
+itself is within two spacings of it. The line running on from a point, straight or round a corner,
+isn't another part.
 
 ## Other rules
 - Touching counts as crossing, so lines don't even share a point.
-- Of two neighbors that are closer than an eighth of the spacing, the younger is removed. That also
-  thins a finely drawn starting loop, on its first tick.
+- A line forgets the shape that it was drawn with as it grows, and has lost it once it has been asked
+  to grow by 10%.
+- Growth that an edge hasn't taken up when its rate drops to zero is kept until it grows again.
+- Of two neighbors that are too close, the younger is removed. For a starting point that's under an
+  eighth of the spacing, or under 2 grid units, which thins a finely drawn loop on its first tick.
+  For any other point it's under a sixteenth.
 - An outline begins at its loop's first point. If that's removed, it begins at the next.
-- An edge splits at most once in a tick, and only when it's longer than half the spacing. A starting
-  edge that's already that long splits at any rate above zero, however small.
+- An edge splits at most once in a tick. A starting edge that's longer than half the spacing splits
+  at any rate above zero, however small, and a shorter one once it has grown by 60%. Any other edge
+  splits when it's longer than 0.6 of the spacing. Both of those lengths are at least 4 grid units.
 - A point moves at most an eighth of the spacing in a tick, before it's rounded to the grid. A move
   that would cross something, or leave the grid, is dropped, and the point stays where it is.
 - A loop may lie inside another, and on either side of a boundary.
