@@ -1,5 +1,6 @@
 import ./core/figures {
-  circle, distance, furthest_from, letter_f, perimeter, roomy_loop, star, traced, turns,
+  circle, distance, distance_to_side, furthest_from, letter_f, perimeter, roomy_loop, star, traced,
+  turns,
 }
 import ./core/plain { spots, square }
 
@@ -117,13 +118,15 @@ test "a loop that's left alone keeps its size" {
 fn tick_and_check(edit growth: Growth, fences: [List<Spot>], rate_at: fn(Spot) -> F64) {
   before = growth.outlines()
   was = growth.polygons()
-  var fertile = Set<Spot>()
+  var asked = List<Spot>(), fertile = Set<Spot>()
   growth.tick(spot => {
     rate = rate_at(spot)
+    asked.push(spot)
     if rate > 0.0 { fertile.add(spot) }
     rate
   })
 
+  check_questions(growth, asked)
   now = growth.polygons()
   expect now.size == was.size
   for number, outline in growth.outlines() {
@@ -143,6 +146,17 @@ fn tick_and_check(edit growth: Growth, fences: [List<Spot>], rate_at: fn(Spot) -
     expect outline.points.all(point => old_ids.has(point.id) or fertile.has(point.spot))
     check_ages_and_parents(growth, before[number], outline)
   }
+}
+
+// The rate is asked once for each edge, about a spot on it, give or take the rounding to the grid.
+// Those are the edges that the tick ends with, but for its new points.
+fn check_questions(growth: Growth, asked: [Spot]) {
+  edges = growth.outlines().flat_map(outline => {
+    plain.sides(outline.points.filter(point => point.age > 0).map(point => point.spot))
+  })
+
+  expect asked.size == edges.size
+  for at, edge in edges { expect distance_to_side(asked[at], edge) < 0.71 }
 }
 
 fn check_ages_and_parents(growth: Growth, before: Outline, now: Outline) {
@@ -389,6 +403,57 @@ table Grain | spacing: i32 {
   pixels    | 30
   plotter   | 110
   fine      | 5000
+}
+
+// Runs one tick, and returns the furthest that a point has moved, before rounding and after it.
+fn longest_moves(edit growth: Growth, rate_at: fn(Spot) -> F64) -> (F64, F64) {
+  before = copy growth
+  growth.tick(rate_at)
+  var exact = 0.0, on_grid = 0.0
+  for point in growth.outlines().flat_map(outline => outline.points) {
+    position = growth.bodies[point.id].position
+
+    // Or a point that's been stopped could build up a long step without being seen to move.
+    expect position.nearest_spot() == point.spot
+    if point.age == 0 { continue }
+    was = before.bodies[point.id].position
+    exact = max(exact, (position.x - was.x).hypot(position.y - was.y))
+    on_grid = max(on_grid, distance(before.loops.nodes[point.id].spot, point.spot))
+  }
+
+  (exact, on_grid)
+}
+
+test "no point moves more than an eighth of the spacing in a tick" (
+  grain: Grain,
+  shapes: Shapes,
+  rates: [F64; 3],
+  seed: u64,
+) {
+  (step, unit) = (F64(grain.spacing) / 8.0, max(1, grain.spacing / 8))
+  var growth = Growth(Settings { spacing: grain.spacing, seed })
+  growth.add_boundary(square(-1, -1, 15 * unit + 2), true)
+  for at, shape in shapes {
+    (dx, dy) = (i32(at % 2 * 8), i32(at / 2 % 2 * 8))
+    start = shape.map(((x, y)) => Spot { x: (x + dx) * unit, y: (y + dy) * unit })
+    _ = growth.add_loop(start) catch _ { continue }
+  }
+
+  for _ in 0..20 {
+    (exact, on_grid) = longest_moves(edit growth, spot => rates[Int(spot.x).floor_mod(3)])
+    expect exact <= step + 1e-9 and on_grid <= step + 1.42
+  }
+}
+
+test "a point that's pushed hard moves just an eighth of the spacing" {
+  grain = each(Grain.all)
+  var growth = planted(square(0, 0, 10 * grain.spacing), Settings { spacing: grain.spacing })
+  for _ in 0..30 {
+    growth.add_boundary(spots([(-1, -100_000), (-1, 100_000)]), false)
+  }
+
+  (exact, _) = longest_moves(edit growth, _ => 0.0)
+  expect (exact - F64(grain.spacing) / 8.0).abs() < 1e-9
 }
 
 table Pace | rate: F64 | ticks: Int {
