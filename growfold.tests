@@ -1,6 +1,6 @@
 import ./core/figures {
-  circle, distance, distance_to_side, furthest_from, letter_f, perimeter, roomy_loop, star, traced,
-  turns,
+  Grain, circle, distance, distance_to_side, expect_same_shape, furthest_from, letter_f, perimeter,
+  roomy_loop, star, traced, turns,
 }
 import ./core/plain { spots, square }
 
@@ -397,14 +397,6 @@ test "a circle has gained points by the time it has doubled, however finely it's
   expect growth.outlines()[0].points.count(point => point.id >= start.size) > 100
 }
 
-table Grain | spacing: i32 {
-  least     | 4
-  jagged    | 9
-  pixels    | 30
-  plotter   | 110
-  fine      | 5000
-}
-
 // Runs one tick, and returns the furthest that a point has moved, before rounding and after it.
 fn longest_moves(edit growth: Growth, rate_at: fn(Spot) -> F64) -> (F64, F64) {
   before = copy growth
@@ -535,12 +527,6 @@ test "a coral folds smoothly at the advised rates, even from a square" {
   angles = turns(coral)
   expect perimeter(coral) > 15_000.0
   expect angles.sum() / F64(angles.size) < 22.0 and angles.all(angle => angle < 80.0)
-}
-
-fn expect_same_shape(start: [Spot], now: [Spot], spacing: i32) {
-  expect furthest_from(start, now) <= F64(spacing)
-  expect furthest_from(now, start) <= F64(spacing)
-  expect perimeter(now) <= 1.05 * perimeter(start)
 }
 
 fn expect_to_keep_its_shape(start: [Spot]) {

@@ -5,6 +5,15 @@ import random
 import ./geometry { Segment, Spot }
 import ./plain { sides }
 
+// Spacings from the least that's allowed to one at which the grid hardly shows.
+pub table Grain | spacing: i32 {
+  least         | 4
+  jagged        | 9
+  pixels        | 30
+  plotter       | 110
+  fine          | 5000
+}
+
 fn spot_near(x: F64, y: F64) -> Spot {
   (near_x, near_y) = (x.round().to_int(), y.round().to_int())
   Spot { x: i32(near_x else panic("x is finite")), y: i32(near_y else panic("y is finite")) }
@@ -123,6 +132,12 @@ pub fn furthest_from(polygon: [Spot], spots: [Spot]) -> F64 {
   }
 
   furthest
+}
+
+pub fn expect_same_shape(start: [Spot], now: [Spot], spacing: i32) {
+  expect furthest_from(start, now) <= F64(spacing)
+  expect furthest_from(now, start) <= F64(spacing)
+  expect perimeter(now) <= 1.05 * perimeter(start)
 }
 
 pub fn perimeter(polygon: [Spot]) -> F64 {

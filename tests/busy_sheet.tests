@@ -1,0 +1,104 @@
+// The rules on shapes and rates, for a loop that's added late to a sheet where much else goes on.
+
+import ../growfold { Growth, Settings, Spot }
+import ../core/figures { Grain, distance, expect_same_shape, perimeter, roomy_loop }
+import ../core/plain { spots, square }
+
+// One loop to watch, with a boundary on its left, a still loop on its right, and a pen above it
+// where two corals grow. One coral is older than the loop, and the other is younger.
+type Scene { growth: Growth, start: List<Spot>, number: Size, first_id: Size, pen_floor: i32 }
+
+// The other lines are more than `clearance` spacings from the loop.
+fn Scene.new(spacing: i32, clearance: i32, seed: u64) -> Scene {
+  start = roomy_loop(F64(spacing), seed)
+  gap = clearance * spacing + 1
+  left = (start.min_by(spot => spot.x) else panic("a loop has spots")).x - gap
+  right = start.max_by(spot => spot.x) else panic("a loop has spots")
+  top = start.min_by(spot => spot.y) else panic("a loop has spots")
+  (pen_left, pen_floor) = (top.x - 3 * spacing, top.y - gap)
+
+  var growth = Growth(Settings { spacing, seed, ticks_per_ring: 25 })
+  growth.add_boundary(square(pen_left, pen_floor - 6 * spacing, 6 * spacing), true)
+  _ = growth.add_loop(square(pen_left + spacing, pen_floor - 5 * spacing, 2 * spacing))
+  _ = growth.add_loop(square(right.x + gap, right.y, 5 * spacing))
+  for _ in 0..10 + seed % 20 {
+    growth.tick(spot => if spot.y < pen_floor { 1.0 } else { 0.0 })
+  }
+
+  number = growth.add_loop(start)
+  growth.add_boundary(spots([(left, pen_floor), (left, 99 * spacing)]), false)
+  _ = growth.add_loop(square(pen_left + 5 * spacing, pen_floor - spacing, spacing / 2))
+  Scene { first_id: growth.outlines()[number].points[0].id, growth, start, number, pen_floor }
+}
+
+// The pen grows fast, whatever the rate is outside it.
+fn Scene.tick(edit self, rate_at: fn(Spot) -> F64) {
+  pen_floor = @pen_floor
+  @growth.tick(spot => if spot.y < pen_floor { 3.0 } else { rate_at(spot) })
+}
+
+fn Scene.polygon(self, number: Size) -> List<Spot> {
+  @growth.outlines()[number].points.map(point => point.spot)
+}
+
+test "a late loop keeps its shape with other lines just two spacings away" (
+  grain: Grain,
+  seed: u64,
+) {
+  set_time_limit(120s)
+  var scene = Scene(grain.spacing, 2, seed)
+  (coral, neighbor) = (scene.polygon(0), scene.polygon(1))
+  for tick in 1..=200 {
+    scene.tick(_ => 0.0)
+    if tick is 1 | 20 | 200 {
+      expect_same_shape(scene.start, scene.polygon(scene.number), grain.spacing)
+      expect_same_shape(neighbor, scene.polygon(1), grain.spacing)
+    }
+  }
+
+  expect perimeter(scene.polygon(0)) > 1.2 * perimeter(coral)
+}
+
+test "a late loop grows at its own rate, and not at its neighbors'" (grain: Grain, seed: u64) {
+  set_time_limit(120s)
+  var scene = Scene(grain.spacing, 10, seed)
+  var allowed = 1.05 * perimeter(scene.start)
+  for _ in 0..80 {
+    scene.tick(_ => 0.5)
+    allowed *= 1.005
+    expect perimeter(scene.polygon(scene.number)) <= allowed
+  }
+
+  expect perimeter(scene.polygon(scene.number)) > 1.1 * perimeter(scene.start)
+}
+
+// A point that the loop was drawn with.
+data Survivor { was: Spot, now: Spot }
+
+// Grows the right side of the loop, and returns its points in order, with none for each new one.
+fn lopsided(grain: Grain, seed: u64) -> List<Survivor?> {
+  var scene = Scene(grain.spacing, 10, seed)
+  for _ in 0..60 {
+    scene.tick(spot => if spot.x > 2 * grain.spacing { 1.0 } else { 0.0 })
+  }
+
+  scene.growth.outlines()[scene.number].points.map(point => {
+    scene.start.get(point.id - scene.first_id).map(was => Survivor { was, now: point.spot })
+  })
+}
+
+test "where part of a late loop grows, the rest doesn't lengthen" (grain: Grain, seed: u64) {
+  set_time_limit(120s)
+  points = lopsided(grain, seed)
+  var was = 0.0, now = 0.0
+  for at, point in points {
+    if point is some(a)
+        and points[(at + 1) % points.size] is some(b)
+        and max(a.was.x, b.was.x) < 0 {
+      was += distance(a.was, b.was)
+      now += distance(a.now, b.now)
+    }
+  }
+
+  expect now <= 1.05 * was
+}
