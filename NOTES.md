@@ -3,7 +3,8 @@
 ## Open questions
 - **Is the limit on growth counted from a loop's start?** It's taken so. A smooth line is squeezed
   for some ticks before it buckles, and then catches up. Over those later ticks alone, it can gain
-  about 20% more than its rate. So can one whose rate is lowered, unless that's to zero.
+  nearly 30% more than its rate. So can one whose rate is lowered, unless that's to zero. After a
+  spell at zero, any rate above zero releases all the growth that was withheld, however small it is.
 - **When are two sides of a loop just a corner, and not another part?** It's taken to be when they
   narrow steadily to a point, however sharp, or are less than 3¾ spacings apart along the line. The
   sides of a deeper slot or of a neck push each other, unless they're under 5 grid units apart.

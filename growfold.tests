@@ -511,6 +511,56 @@ test "a rate that comes and goes still adds up" {
   expect perimeter(growth.polygons()[0]) > 2.0 * perimeter(circle(60))
 }
 
+// Some ticks at one rate. Short fast spells leave the most growth to be withheld.
+table Spell | rate: F64 | ticks: Int {
+  blink     | 0.0       | 1
+  rest      | 0.0       | 15
+  creep     | 0.001     | 15
+  stroll    | 1.0       | 5
+  twitch    | 5.0       | 1
+  burst     | 5.0       | 4
+}
+
+type Spells = List<Spell> where it.size <= 12
+
+test "a loop with room is never longer than its changing rates allow" (
+  grain: Grain,
+  spells: Spells,
+  seed: u64,
+) {
+  set_time_limit(120s)
+  start = roomy_loop(F64(grain.spacing), seed)
+  var growth = planted(start, Settings { spacing: grain.spacing, seed })
+  var allowed = 1.05 * perimeter(start)
+
+  // The last two spells withhold whatever is left, and then release it.
+  for spell in spells + [Spell.blink, :creep] {
+    for _ in 0..spell.ticks {
+      growth.tick(_ => spell.rate)
+      allowed *= 1.0 + spell.rate / 100.0
+      expect perimeter(growth.polygons()[0]) <= allowed
+    }
+  }
+}
+
+test "withheld growth waits for a rate above zero, and is then released just once" {
+  set_time_limit(120s)
+  start = circle(each(60, 360))
+  var growth = planted(start)
+  for _ in 0..4 { growth.tick(_ => 5.0) }
+  for _ in 0..50 { growth.tick(_ => 0.0) }
+  expect perimeter(growth.polygons()[0]) < 1.05 * perimeter(start)
+
+  asked_for = 1.05.powi(4) * perimeter(start)
+  for _ in 0..5 {
+    for _ in 0..100 { growth.tick(_ => 1e-9) }
+    growth.tick(_ => 0.0)
+    expect perimeter(growth.polygons()[0]) <= 1.05 * asked_for
+  }
+
+  expect perimeter(growth.polygons()[0]) >= 0.95 * asked_for
+}
+
 test "a full pen stays full when its rate drops to zero" {
   var growth = planted(square(0, 0, 40), small)
   growth.add_boundary(square(-50, -50, 140), true)
