@@ -384,6 +384,25 @@ test "where part of a circle grows, the rest doesn't lengthen" {
   expect 3000.0 < perimeter(left) - distance(left[0], left[left.size - 1]) <= 3460.0
 }
 
+test "where part of a circle grows, it folds there, and the rest stays round" {
+  set_time_limit(120s)
+  var growth = planted(circle(each(60, 360)))
+  for _ in 0..150 {
+    growth.tick(spot => if spot.x > 500 { 1.0 } else { 0.0 })
+  }
+
+  // As it was drawn, the circle turns by 180 degrees on the left, and by 120 where it grows.
+  polygon = growth.polygons()[0]
+  var left = 0.0, right = 0.0
+  coarse = polygon.chunks(polygon.size / 60).map(chunk => chunk[0])
+  for at, angle in turns(coarse) {
+    x = coarse[(at + 1) % coarse.size].x
+    if x < 0 { left += angle } else if x > 500 { right += angle }
+  }
+
+  expect left < 220.0 and right > 720.0
+}
+
 test "where part of a finely drawn circle grows, it gains points there" {
   points = lopsided_circle()
   expect points.size > 360

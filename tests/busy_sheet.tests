@@ -1,7 +1,7 @@
 // The rules on shapes and rates, for a loop that's added late to a sheet where much else goes on.
 
 import ../growfold { Growth, Settings, Spot }
-import ../core/figures { Grain, distance, expect_same_shape, perimeter, roomy_loop }
+import ../core/figures { Grain, distance, expect_same_shape, perimeter, roomy_loop, turns }
 import ../core/plain { spots, square }
 
 // One loop to watch, with a boundary on its left, a still loop on its right, and a pen above it
@@ -101,4 +101,30 @@ test "where part of a late loop grows, the rest doesn't lengthen" (grain: Grain,
   }
 
   expect now <= 1.05 * was
+}
+
+// A fold turns by half a circle within a few spacings. A push from the growing side only bends the
+// line, mostly by a few degrees, and at a sharp corner by up to about 30.
+test "where part of a late loop grows, the rest doesn't fold" (grain: Grain, seed: u64) {
+  set_time_limit(120s)
+  marks = spaced_out(lopsided(grain, seed).filter_map(point => point), max(grain.spacing, 16))
+  (was, now) = (turns(marks.map(mark => mark.was)), turns(marks.map(mark => mark.now)))
+  for at in 0..marks.size {
+    if [0, 1, 2].all(step => marks[(at + step) % marks.size].was.x < 0) {
+      expect (now[at] - was[at]).abs() < 45.0
+    }
+  }
+}
+
+// Keeps points that were drawn at least `gap` apart, since the grid blurs the angles of closer
+// ones.
+fn spaced_out(points: [Survivor], gap: i32) -> List<Survivor> {
+  var kept: List<Survivor> = [points[0]]
+  for point in points {
+    if [kept[0], kept[kept.size - 1]].all(other => distance(other.was, point.was) >= F64(gap)) {
+      kept.push(point)
+    }
+  }
+
+  kept
 }
