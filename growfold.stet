@@ -5,10 +5,10 @@ part proofs/outlines
 import random
 import ./core/body { Body }
 import ./core/forces { Scale }
-import ./core/geometry { Segment, doubles_back, meet }
+import ./core/geometry { Segment, share_just_their_joint, share_nothing }
 import ./core/loops { Loops }
 import ./core/segment_index { Search }
-import ./core/sheet
+import ./core/sheet { Sheet }
 import ./core/vector { Vector }
 
 pub type Spot = geometry.Spot
@@ -248,12 +248,11 @@ fn Growth.length_after(self, id: Size) -> F64 {
 export fn Growth.outlines(self) -> List<Outline> {
   claim result.size == @loops.starts.size
   claim are_uncrossed(result)
-  claim every outline in result {
-    every at in 0..outline.points.size { sheet.misses_all(@loops.sheet.walls, outline.edge(at)) }
-  }
+  claim miss_walls(result, @loops.sheet, @loops.sheet.wall_count)
 
   outlines = List.filled_by(@loops.starts.size, loop_number => @outline(loop_number))
   proof drawn_outlines_are_uncrossed(@loops, outlines)
+  proof drawn_outlines_miss_the_walls(@loops, outlines)
   outlines
 }
 
@@ -302,18 +301,29 @@ spec fn Outline.is_simple(self) -> Bool {
   count = @points.size
   count >= 3 and every i in 0..count {
     @edge(i).from != @edge(i).to
-      and not doubles_back(@edge(i), @edge(following(i, count)))
+      and share_just_their_joint(@edge(i), @edge(following(i, count)))
       and every j in 0..count {
         i == j
           or j == following(i, count)
           or i == following(j, count)
-          or not meet(@edge(i), @edge(j))
+          or share_nothing(@edge(i), @edge(j))
       }
   }
 }
 
 spec fn Outline.is_apart_from(self, other: Outline) -> Bool {
   every i in 0..@points.size {
-    every j in 0..other.points.size { not meet(@edge(i), other.edge(j)) }
+    every j in 0..other.points.size { share_nothing(@edge(i), other.edge(j)) }
+  }
+}
+
+// No outline shares a point with any of the sheet's first `count` walls.
+spec fn miss_walls(outlines: [Outline], paper: Sheet, count: Size) -> Bool {
+  every outline in outlines {
+    every at in 0..outline.points.size {
+      every id in 0..count {
+        paper.walls.get(id) is some(wall) and share_nothing(outline.edge(at), wall)
+      }
+    }
   }
 }

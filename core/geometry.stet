@@ -91,6 +91,67 @@ spec fn scaled(from: Int, to: Int, part: Int, whole: Int) -> Int {
   from * (whole - part) + to * part
 }
 
+// The point that's `s / whole` of the way along one segment, and `t / whole` along another.
+spec data Meeting { s: Int, t: Int, whole: Int }
+
+spec fn is_shared(a: Segment, b: Segment, at: Meeting) -> Bool {
+  at.whole > 0
+    and 0 <= at.s <= at.whole
+    and 0 <= at.t <= at.whole
+    and scaled(a.from.x, a.to.x, at.s, at.whole) == scaled(b.from.x, b.to.x, at.t, at.whole)
+    and scaled(a.from.y, a.to.y, at.s, at.whole) == scaled(b.from.y, b.to.y, at.t, at.whole)
+}
+
+// These two say what "not crossing" means. They call none of the code, so they share no slip in it.
+pub spec fn share_nothing(a: Segment, b: Segment) -> Bool {
+  opaque
+  every at: Meeting { not is_shared(a, b, at) }
+}
+
+pub spec fn share_just_their_joint(first: Segment, second: Segment) -> Bool {
+  opaque
+  every at: Meeting {
+    if is_shared(first, second, at) { at.s == at.whole and at.t == 0 }
+  }
+}
+
+pub proof fn meet_misses_nothing(a: Segment, b: Segment) {
+  claim meet(a, b) or share_nothing(a, b)
+
+  prove every at: Meeting {
+    if is_shared(a, b, at) { meet(a, b) }
+  } by {
+    a_shared_point_is_found(a, b, at.s, at.t, at.whole)
+  }
+}
+
+pub proof fn doubles_back_misses_nothing(first: Segment, second: Segment) {
+  require first.to == second.from, first.from != first.to, second.from != second.to
+
+  claim doubles_back(first, second) or share_just_their_joint(first, second)
+
+  prove every at: Meeting {
+    if is_shared(first, second, at) {
+      doubles_back(first, second) or (at.s == at.whole and at.t == 0)
+    }
+  } by {
+    an_overlap_is_found(first, second, at.whole - at.s, at.t)
+  }
+}
+
+// Going `back` along the first edge from the joint reaches the same point as going `on` along the
+// second.
+proof fn an_overlap_is_found(first: Segment, second: Segment, back: Int, on: Int) {
+  require first.to == second.from, first.from != first.to, second.from != second.to
+  require back >= 0, on >= 0
+  require (first.from.x - first.to.x) * back == (second.to.x - first.to.x) * on
+  require (first.from.y - first.to.y) * back == (second.to.y - first.to.y) * on
+
+  claim doubles_back(first, second) or (back == 0 and on == 0)
+
+  prove first.side_of(second.to) * on == 0
+}
+
 // `meet` misses nothing: it's true of any two segments that share a point, even between the grid's
 // spots. That point is `s / whole` of the way along a, and `t / whole` of the way along b.
 pub proof fn a_shared_point_is_found(a: Segment, b: Segment, s: Int, t: Int, whole: Int) {

@@ -38,7 +38,13 @@ proof fn drawn_outline_is_simple(loops: Loops, outline: Outline, number: Int) {
   count = points.size
   prove every i in 0..count {
     outline.edge(i).from != outline.edge(i).to
-      and not doubles_back(outline.edge(i), outline.edge(following(i, count)))
+      and not geometry.doubles_back(outline.edge(i), outline.edge(following(i, count)))
+  }
+
+  prove every i in 0..count {
+    share_just_their_joint(outline.edge(i), outline.edge(following(i, count)))
+  } by {
+    geometry.doubles_back_misses_nothing(outline.edge(i), outline.edge(following(i, count)))
   }
 
   // The edge of a loop of one would be a dot, and a loop of two would double back.
@@ -49,10 +55,11 @@ proof fn drawn_outline_is_simple(loops: Loops, outline: Outline, number: Int) {
       i == j
         or j == following(i, count)
         or i == following(j, count)
-        or not meet(outline.edge(i), outline.edge(j))
+        or share_nothing(outline.edge(i), outline.edge(j))
     }
   } by {
     loops.only_neighbors_meet(points[i].id, points[j].id)
+    geometry.meet_misses_nothing(outline.edge(i), outline.edge(j))
   }
 }
 
@@ -68,8 +75,27 @@ proof fn drawn_outlines_are_apart(
   claim a.is_apart_from(b)
 
   prove every i in 0..a.points.size {
-    every j in 0..b.points.size { not meet(a.edge(i), b.edge(j)) }
+    every j in 0..b.points.size { share_nothing(a.edge(i), b.edge(j)) }
   } by {
     loops.only_neighbors_meet(a.points[i].id, b.points[j].id)
+    geometry.meet_misses_nothing(a.edge(i), b.edge(j))
+  }
+}
+
+proof fn drawn_outlines_miss_the_walls(loops: Loops, outlines: [Outline]) {
+  require every number, outline in outlines { is_drawn(loops, outline, number) }
+
+  claim miss_walls(outlines, loops.sheet, loops.sheet.wall_count)
+
+  prove every outline in outlines {
+    every at in 0..outline.points.size {
+      every id in 0..loops.sheet.wall_count {
+        if loops.sheet.walls.get(id) is some(wall) { share_nothing(outline.edge(at), wall) }
+      }
+    }
+  } by {
+    if loops.sheet.walls.get(id) is some(wall) {
+      geometry.meet_misses_nothing(outline.edge(at), wall)
+    }
   }
 }
