@@ -246,9 +246,16 @@ fn Growth.length_after(self, id: Size) -> F64 {
 
 // Returns an outline for each loop, in the order that the loops were added.
 export fn Growth.outlines(self) -> List<Outline> {
-  claim result.size == @loops.starts.size
+  claim show(result, @loops)
   claim are_uncrossed(result)
   claim miss_walls(result, @loops.sheet, @loops.sheet.wall_count)
+
+  // No point that's on the sheet is left out.
+  claim every id, node in @loops.nodes {
+    if @loops.has(id) {
+      any point in result[node.loop_number].points { point.id == id }
+    }
+  }
 
   outlines = List.filled_by(@loops.starts.size, loop_number => @outline(loop_number))
   proof drawn_outlines_are_uncrossed(@loops, outlines)
@@ -257,6 +264,7 @@ export fn Growth.outlines(self) -> List<Outline> {
 }
 
 fn Growth.outline(self, loop_number: Size) -> Outline {
+  claim result.shows(@loops, loop_number)
   claim is_drawn(@loops, result, loop_number)
 
   Outline { points: @loops.walk(loop_number).map(id => @point(id)) }
@@ -287,6 +295,19 @@ spec fn following(at: Int, count: Int) -> Int {
 
 spec fn Outline.edge(self, at: Int) -> Segment {
   Segment { from: @points[at].spot, to: @points[following(at, @points.size)].spot }
+}
+
+spec fn show(outlines: [Outline], loops: Loops) -> Bool {
+  outlines.size == loops.laps.size
+    and every number, outline in outlines { outline.shows(loops, number) }
+}
+
+// The outline has just the points of this loop, in order, each at its spot.
+spec fn Outline.shows(self, loops: Loops, loop_number: Int) -> Bool {
+  lap = loops.laps[loop_number]
+  @points.size == lap.size and every at, point in @points {
+    point.id == lap[at] and point.spot == loops.nodes[lap[at]].spot
+  }
 }
 
 // Each outline is a closed line of three or more points that never meets itself or another.

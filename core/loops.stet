@@ -12,6 +12,8 @@ pub type Loops {
   pub readonly nodes: List<Node> = [],
   // The point where each loop's outline begins.
   pub readonly starts: List<Size> = [],
+  // Each loop's points, in order from its start. This is only for proofs, and costs nothing.
+  pub readonly laps: ProofOnly<List<List<Size>>> = proof_only([]),
 }
   claim every id: Size {
     if @sheet.edges.get(id) is not none { is_linked(@sheet.edges, @nodes, id) }
@@ -20,6 +22,14 @@ pub type Loops {
     @sheet.edges.get(start) is not none
       and start < @nodes.size
       and @nodes[start].loop_number == number
+  }
+  claim @laps.size == @starts.size
+  claim every number, lap in @laps {
+    is_lap(@sheet.edges, @nodes, lap, number) and lap[0] == @starts[number]
+  }
+  // No point is cut off from its loop.
+  claim every id, node in @nodes {
+    if @sheet.edges.get(id) is not none { @laps.get(node.loop_number) is some(lap) and lap.has(id) }
   }
 
 // A point's neighbors are drawn too, and lead back to it, and its edge ends at the next one.
@@ -33,6 +43,17 @@ spec fn is_linked(edges: SegmentIndex, nodes: [Node], id: Size) -> Bool {
     and previous.next == id
     and next.previous == id
     and next.loop_number == node.loop_number
+}
+
+// The ids are different points of this loop, which go once around it and end where they began.
+spec fn is_lap(edges: SegmentIndex, nodes: [Node], ids: [Size], loop_number: Int) -> Bool {
+  ids.size > 0 and every at, id in ids {
+    id < nodes.size
+      and edges.get(id) is not none
+      and nodes[id].loop_number == loop_number
+      and nodes[id].next == ids[if at + 1 == ids.size { 0 } else { at + 1 }]
+      and every earlier in 0..at { ids[earlier] != id }
+  }
 }
 
 pub fn Loops.new() -> Loops { Loops {} }
@@ -53,6 +74,8 @@ pub fn Loops.add_loop(edit self, spots: [Spot]) fails Refusal {
   }))
 
   @starts.push(first)
+  @laps = proof_only(@laps + [range_list(first, @nodes.size).map(id => Size(id))])
+  prove every id in first..@nodes.size { @laps[@laps.size - 1][id - first] == id }
 }
 
 // Adds a boundary through the spots. If it's closed, the last is joined to the first.
@@ -98,6 +121,9 @@ pub fn Loops.insert_after(edit self, id: Size, spot: Spot) -> Bool {
   @nodes.push(Node { spot, previous: id, next: node.next, loop_number: node.loop_number })
   @nodes[id].next = new_id
   @nodes[node.next].previous = new_id
+  spec lap = @laps[node.loop_number]
+  spec at = lap.find(id) else 0
+  @laps = proof_only(@laps.with_item_at(node.loop_number, lap[..at + 1] + [new_id] + lap[at + 1..]))
   true
 }
 
@@ -115,36 +141,22 @@ pub fn Loops.remove(edit self, id: Size) -> Bool {
   @nodes[node.previous].next = node.next
   @nodes[node.next].previous = node.previous
   if @starts[node.loop_number] == id { @starts[node.loop_number] = node.next }
+  spec lap = @laps[node.loop_number]
+  spec at = lap.find(id) else 0
+  @laps = proof_only(@laps.with_item_at(node.loop_number, lap.without(at)))
   true
-}
-
-// The ids go once around this loop, and end where they began.
-pub spec fn Loops.is_lap(self, ids: [Size], loop_number: Int) -> Bool {
-  ids.size > 0 and @is_trail(ids, loop_number) and @nodes[ids[ids.size - 1]].next == ids[0]
-}
-
-// Each id is a different point of this loop, and comes straight after the one before it.
-pub spec fn Loops.is_trail(self, ids: [Size], loop_number: Int) -> Bool {
-  every at, id in ids {
-    id < @nodes.size
-      and @has(id)
-      and @nodes[id].loop_number == loop_number
-      and (at + 1 == ids.size or @nodes[id].next == ids[at + 1])
-      and every earlier in 0..at { ids[earlier] != id }
-  }
 }
 
 // Returns the ids of a loop's points, in order.
 pub fn Loops.walk(self, loop_number: Size) -> List<Size> {
-  claim @is_lap(result, loop_number)
+  claim result == @laps[loop_number]
 
   start = @starts[loop_number]
   var ids: List<Size> = [start], id = @nodes[start].next
   while id != start {
-    invariant ids.size > 0 and ids[0] == start and @is_trail(ids, loop_number)
+    invariant ids.size > 0 and ids.is_prefix_of(@laps[loop_number])
     invariant id == @nodes[ids[ids.size - 1]].next
 
-    prove every at in 1..ids.size { @nodes[ids[at]].previous == ids[at - 1] }
     ids.push(id)
     id = @nodes[id].next
   }
