@@ -6,7 +6,7 @@ import random
 import ./core/body { Body }
 import ./core/forces { Scale }
 import ./core/geometry { Segment, share_just_their_joint, share_nothing }
-import ./core/loops { Loops }
+import ./core/loops { Loops, agree_on_order, keeps_order }
 import ./core/segment_index { Search }
 import ./core/sheet { Sheet }
 import ./core/vector { Vector }
@@ -75,11 +75,14 @@ pub type Growth {
   bodies: List<Body> = [],
   ancestries: List<Ancestry> = [],
 }
+  claim @ancestries.size == @loops.nodes.size
+  claim every ancestry in @ancestries { ancestry.born <= @ticks }
   claim every ring in @kept_rings { are_uncrossed(ring.outlines) }
   // The past doesn't change.
   claim every method {
     (old @kept_rings).is_prefix_of(@kept_rings) and (old @ancestries).is_prefix_of(@ancestries)
   }
+  claim every method { keeps_order(old @loops, @loops) }
   // A boundary, once it's added, stays where it is.
   claim every method {
     every id: Size {
@@ -143,10 +146,17 @@ export fn Growth.tick(edit self, rate_at: fn(Spot) -> F64) {
 
   claim Loops.add_loop never called
 
+  // What the caller sees after the tick, set beside what it saw before.
+  claim stay_in_order((old self).outlines(), @outlines(), old @loops.nodes.size)
+
   @ticks += 1
 
   // Pruning comes first, since the forces take far longer on a finely drawn starting loop.
-  for id in @loops.all_points() { @prune(id) }
+  for id in @loops.all_points() {
+    invariant keeps_order(old @loops, @loops) and @loops.starts.size == old @loops.starts.size
+
+    @prune(id)
+  }
 
   // All the forces are found before anything moves, or points would drift along their loops.
   var search = Search.new()
@@ -155,10 +165,16 @@ export fn Growth.tick(edit self, rate_at: fn(Spot) -> F64) {
   }
 
   ids = @loops.all_points()
-  for id in ids { @advance(id) }
+  for id in ids {
+    invariant keeps_order(old @loops, @loops) and @loops.starts.size == old @loops.starts.size
+
+    @advance(id)
+  }
 
   // Growth comes last, so that the caller finds each new point at the spot that it was asked about.
   for id in ids {
+    invariant keeps_order(old @loops, @loops) and @loops.starts.size == old @loops.starts.size
+
     spot = @bud(id)
     rate = ask_rate(spot, rate_at)
     if rate > 0.0 { @grow(id, spot, rate) } else { @bodies[id].pause(@length_after(id)) }
@@ -219,7 +235,7 @@ fn Growth.grow(edit self, id: Size, spot: Spot, rate: F64) {
 
   added = @bodies[id].split(Vector.at(spot), @bodies[next])
   @bodies.push(added)
-  @ancestries.push(@child_of(Parents { before: id, after: next }))
+  @ancestries.push(child_of(Parents { before: id, after: next }, @ancestries, @ticks))
 }
 
 fn Growth.is_ready_to_split(self, id: Size) -> Bool {
@@ -234,10 +250,10 @@ fn Growth.is_ready_to_split(self, id: Size) -> Bool {
   length > @scale.longest_edge or body.rest_length > first_split_growth * drawn_length
 }
 
-fn Growth.child_of(self, parents: Parents) -> Ancestry {
-  (before, after) = (@ancestries[parents.before], @ancestries[parents.after])
+fn child_of(parents: Parents, ancestries: [Ancestry], born: Size) -> Ancestry {
+  (before, after) = (ancestries[parents.before], ancestries[parents.after])
   generation = max(before.generation, after.generation) + 1
-  Ancestry { born: @ticks, parents, generation, founder: before.founder }
+  Ancestry { born, parents, generation, founder: before.founder }
 }
 
 fn Growth.length_after(self, id: Size) -> F64 {
@@ -293,6 +309,8 @@ spec fn following(at: Int, count: Int) -> Int {
   if at + 1 == count { 0 } else { at + 1 }
 }
 
+spec fn Outline.ids(self) -> [Size] { @points.map(point => point.id) }
+
 spec fn Outline.edge(self, at: Int) -> Segment {
   Segment { from: @points[at].spot, to: @points[following(at, @points.size)].spot }
 }
@@ -305,8 +323,15 @@ spec fn show(outlines: [Outline], loops: Loops) -> Bool {
 // The outline has just the points of this loop, in order, each at its spot.
 spec fn Outline.shows(self, loops: Loops, loop_number: Int) -> Bool {
   lap = loops.laps[loop_number]
-  @points.size == lap.size and every at, point in @points {
-    point.id == lap[at] and point.spot == loops.nodes[lap[at]].spot
+  @ids() == lap and every point in @points { point.spot == loops.nodes[point.id].spot }
+}
+
+// Each outline keeps its surviving points in order, and its other points have never been seen
+// before.
+spec fn stay_in_order(was: [Outline], now: [Outline], first_new_id: Size) -> Bool {
+  now.size == was.size and every number, outline in was {
+    agree_on_order(outline.ids(), now[number].ids())
+      and every id in now[number].ids() { outline.ids().has(id) or id >= first_new_id }
   }
 }
 

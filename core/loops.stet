@@ -1,5 +1,7 @@
 // Links the sheet's edges into closed loops. An edge has the id of the point where it starts.
 
+part proofs/order
+
 import ./geometry { Segment, Spot, meet }
 import ./segment_index { SegmentIndex }
 import ./sheet { Path, Refusal, Sheet }
@@ -31,6 +33,7 @@ pub type Loops {
   claim every id, node in @nodes {
     if @sheet.edges.get(id) is not none { @laps.get(node.loop_number) is some(lap) and lap.has(id) }
   }
+  claim every method { keeps_order(old self, self) }
 
 // A point's neighbors are drawn too, and lead back to it, and its edge ends at the next one.
 spec fn is_linked(edges: SegmentIndex, nodes: [Node], id: Size) -> Bool {
@@ -53,6 +56,29 @@ spec fn is_lap(edges: SegmentIndex, nodes: [Node], ids: [Size], loop_number: Int
       and nodes[id].loop_number == loop_number
       and nodes[id].next == ids[if at + 1 == ids.size { 0 } else { at + 1 }]
       and every earlier in 0..at { ids[earlier] != id }
+  }
+}
+
+// Each point of an older loop is either new, or was in that loop already. Those are still in order.
+pub spec fn keeps_order(was: Loops, now: Loops) -> Bool {
+  was.nodes.size <= now.nodes.size
+    and was.laps.size <= now.laps.size
+    and every number, lap in was.laps {
+      agree_on_order(lap, now.laps[number])
+        and every id in now.laps[number] { id >= was.nodes.size or lap.has(id) }
+    }
+}
+
+// Any two ids that are in both lists are the same way round in each.
+pub spec fn agree_on_order(was: [Size], now: [Size]) -> Bool {
+  every i, first in was {
+    every j, second in was {
+      every k in 0..now.size {
+        every l in 0..now.size {
+          if now[k] == first and now[l] == second { (i < j) == (k < l) }
+        }
+      }
+    }
   }
 }
 
@@ -150,12 +176,14 @@ pub fn Loops.remove(edit self, id: Size) -> Bool {
 // Returns the ids of a loop's points, in order.
 pub fn Loops.walk(self, loop_number: Size) -> List<Size> {
   claim result == @laps[loop_number]
+  claim terminates
 
   start = @starts[loop_number]
   var ids: List<Size> = [start], id = @nodes[start].next
   while id != start {
     invariant ids.size > 0 and ids.is_prefix_of(@laps[loop_number])
     invariant id == @nodes[ids[ids.size - 1]].next
+    decreases @laps[loop_number].size - ids.size
 
     ids.push(id)
     id = @nodes[id].next
