@@ -7,8 +7,8 @@ import ./core/body { Body }
 import ./core/forces { Scale }
 import ./core/geometry { Segment, share_just_their_joint, share_nothing }
 import ./core/loops { Loops, agree_on_order, keeps_order }
-import ./core/segment_index { Search }
-import ./core/sheet { Sheet }
+import ./core/segment_index { Search, SegmentIndex }
+import ./core/sheet
 import ./core/vector { Vector }
 
 pub type Spot = geometry.Spot
@@ -71,6 +71,8 @@ pub type Growth {
   loops: Loops = Loops.new(),
   ticks: Size = 0,
   kept_rings: List<Ring> = [],
+  // How many walls there were at each ring's tick. This is only for proofs.
+  ring_wall_counts: ProofOnly<List<Size>> = proof_only([]),
   // These have an item for each point that there has ever been, by id.
   bodies: List<Body> = [],
   ancestries: List<Ancestry> = [],
@@ -78,9 +80,15 @@ pub type Growth {
   claim @ancestries.size == @loops.nodes.size
   claim every ancestry in @ancestries { ancestry.born <= @ticks }
   claim every ring in @kept_rings { are_uncrossed(ring.outlines) }
+  claim @ring_wall_counts.size == @kept_rings.size and every at, count in @ring_wall_counts {
+    count <= @loops.sheet.wall_count
+      and miss_walls(@kept_rings[at].outlines, @loops.sheet.walls, count)
+  }
   // The past doesn't change.
   claim every method {
-    (old @kept_rings).is_prefix_of(@kept_rings) and (old @ancestries).is_prefix_of(@ancestries)
+    (old @kept_rings).is_prefix_of(@kept_rings)
+      and (old @ancestries).is_prefix_of(@ancestries)
+      and (old @ring_wall_counts).is_prefix_of(@ring_wall_counts)
   }
   claim every method { keeps_order(old @loops, @loops) }
   // A boundary, once it's added, stays where it is.
@@ -149,6 +157,18 @@ export fn Growth.tick(edit self, rate_at: fn(Spot) -> F64) {
   // What the caller sees after the tick, set beside what it saw before.
   claim stay_in_order((old self).outlines(), @outlines(), old @loops.nodes.size)
 
+  // A ring is kept just when it's due, and is a true copy of its tick.
+  claim @ticks == old @ticks + 1
+  claim if old @ticks_per_ring > 0 and @ticks % old @ticks_per_ring == 0 {
+    @kept_rings.size == old @kept_rings.size + 1
+      and @kept_rings.last() is some(ring)
+      and ring.tick == @ticks
+      and @is_shown_by(ring.outlines)
+      and @ring_wall_counts == old @ring_wall_counts + [@loops.sheet.wall_count]
+  } else {
+    @kept_rings == old @kept_rings
+  }
+
   @ticks += 1
 
   // Pruning comes first, since the forces take far longer on a finely drawn starting loop.
@@ -182,6 +202,7 @@ export fn Growth.tick(edit self, rate_at: fn(Spot) -> F64) {
 
   if @ticks_per_ring > 0 and @ticks % @ticks_per_ring == 0 {
     @kept_rings.push(Ring { tick: @ticks, outlines: @outlines() })
+    @ring_wall_counts = proof_only(@ring_wall_counts + [@loops.sheet.wall_count])
   }
 }
 
@@ -262,9 +283,9 @@ fn Growth.length_after(self, id: Size) -> F64 {
 
 // Returns an outline for each loop, in the order that the loops were added.
 export fn Growth.outlines(self) -> List<Outline> {
-  claim show(result, @loops)
+  claim @is_shown_by(result)
   claim are_uncrossed(result)
-  claim miss_walls(result, @loops.sheet, @loops.sheet.wall_count)
+  claim miss_walls(result, @loops.sheet.walls, @loops.sheet.wall_count)
 
   // No point that's on the sheet is left out.
   claim every id, node in @loops.nodes {
@@ -280,7 +301,7 @@ export fn Growth.outlines(self) -> List<Outline> {
 }
 
 fn Growth.outline(self, loop_number: Size) -> Outline {
-  claim result.shows(@loops, loop_number)
+  claim result.shows(@loops, loop_number) and @has_ages_of(result)
   claim is_drawn(@loops, result, loop_number)
 
   Outline { points: @loops.walk(loop_number).map(id => @point(id)) }
@@ -293,7 +314,13 @@ fn Growth.point(self, id: Size) -> Point {
 // Returns the growth rings, oldest first. They're only lent, so don't free them, and ask again
 // after any call that changes this Growth.
 export fn Growth.rings(self) -> [Ring] {
+  claim result == @kept_rings
   claim every ring in result { are_uncrossed(ring.outlines) }
+
+  // A ring misses the boundaries of its tick. One that was added later may cross it.
+  claim every at, ring in result {
+    miss_walls(ring.outlines, @loops.sheet.walls, @ring_wall_counts[at])
+  }
 
   @kept_rings
 }
@@ -315,6 +342,15 @@ spec fn Outline.edge(self, at: Int) -> Segment {
   Segment { from: @points[at].spot, to: @points[following(at, @points.size)].spot }
 }
 
+// This leaves just one list of outlines that a Growth can have.
+spec fn Growth.is_shown_by(self, outlines: [Outline]) -> Bool {
+  show(outlines, @loops) and every outline in outlines { @has_ages_of(outline) }
+}
+
+spec fn Growth.has_ages_of(self, outline: Outline) -> Bool {
+  every point in outline.points { point.age == @ticks - @ancestries[point.id].born }
+}
+
 spec fn show(outlines: [Outline], loops: Loops) -> Bool {
   outlines.size == loops.laps.size
     and every number, outline in outlines { outline.shows(loops, number) }
@@ -322,8 +358,9 @@ spec fn show(outlines: [Outline], loops: Loops) -> Bool {
 
 // The outline has just the points of this loop, in order, each at its spot.
 spec fn Outline.shows(self, loops: Loops, loop_number: Int) -> Bool {
-  lap = loops.laps[loop_number]
-  @ids() == lap and every point in @points { point.spot == loops.nodes[point.id].spot }
+  loops.laps.get(loop_number) is some(lap)
+    and @ids() == lap
+    and every point in @points { point.spot == loops.nodes[point.id].spot }
 }
 
 // Each outline keeps its surviving points in order, and its other points have never been seen
@@ -363,12 +400,12 @@ spec fn Outline.is_apart_from(self, other: Outline) -> Bool {
   }
 }
 
-// No outline shares a point with any of the sheet's first `count` walls.
-spec fn miss_walls(outlines: [Outline], paper: Sheet, count: Size) -> Bool {
+// No outline shares a point with any of the first `count` walls.
+spec fn miss_walls(outlines: [Outline], walls: SegmentIndex, count: Size) -> Bool {
   every outline in outlines {
     every at in 0..outline.points.size {
       every id in 0..count {
-        paper.walls.get(id) is some(wall) and share_nothing(outline.edge(at), wall)
+        walls.get(id) is some(wall) and share_nothing(outline.edge(at), wall)
       }
     }
   }

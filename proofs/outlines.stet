@@ -85,7 +85,7 @@ proof fn drawn_outlines_are_apart(
 proof fn drawn_outlines_miss_the_walls(loops: Loops, outlines: [Outline]) {
   require every number, outline in outlines { is_drawn(loops, outline, number) }
 
-  claim miss_walls(outlines, loops.sheet, loops.sheet.wall_count)
+  claim miss_walls(outlines, loops.sheet.walls, loops.sheet.wall_count)
 
   prove every outline in outlines {
     every at in 0..outline.points.size {
