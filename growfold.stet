@@ -154,6 +154,20 @@ export fn Growth.tick(edit self, rate_at: fn(Spot) -> F64) {
 
   claim Loops.add_loop never called
 
+  // The rate is asked just once for the edge of each surviving point, about the spot chosen for it.
+  claim last Loops.all_points returned edges
+    and ask_rate.calls.size == edges.size
+    and every id: Size {
+      edges.count_of(id) == Int(@loops.has(id) and id < old @loops.nodes.size)
+    }
+
+  claim before ask_rate(spot, _) {
+    last Loops.all_points returned edges
+      and last Growth.bud(_, id) returned chosen
+      and chosen == spot
+      and edges.get(ask_rate.calls.size) == id
+  }
+
   // What the caller sees after the tick, set beside what it saw before.
   claim stay_in_order((old self).outlines(), @outlines(), old @loops.nodes.size)
 
@@ -174,6 +188,7 @@ export fn Growth.tick(edit self, rate_at: fn(Spot) -> F64) {
   // Pruning comes first, since the forces take far longer on a finely drawn starting loop.
   for id in @loops.all_points() {
     invariant keeps_order(old @loops, @loops) and @loops.starts.size == old @loops.starts.size
+    invariant @loops.nodes.size == old @loops.nodes.size
 
     @prune(id)
   }
@@ -185,15 +200,20 @@ export fn Growth.tick(edit self, rate_at: fn(Spot) -> F64) {
   }
 
   ids = @loops.all_points()
+  spec pruned = @loops
   for id in ids {
     invariant keeps_order(old @loops, @loops) and @loops.starts.size == old @loops.starts.size
+    invariant @loops.nodes.size == old @loops.nodes.size
+    invariant every other: Size { @loops.has(other) == pruned.has(other) }
 
     @advance(id)
   }
 
   // Growth comes last, so that the caller finds each new point at the spot that it was asked about.
-  for id in ids {
+  for done, id in ids {
     invariant keeps_order(old @loops, @loops) and @loops.starts.size == old @loops.starts.size
+    invariant every other in 0..pruned.nodes.size { @loops.has(other) == pruned.has(other) }
+    invariant ask_rate.calls.size == done
 
     spot = @bud(id)
     rate = ask_rate(spot, rate_at)

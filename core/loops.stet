@@ -122,6 +122,7 @@ pub fn Loops.move(edit self, id: Size, spot: Spot) -> Bool {
   require @has(id)
   claim identical(@sheet.walls, old @sheet.walls) and @starts.size == old @starts.size
   claim @nodes.size == old @nodes.size
+  claim every other: Size { @has(other) == (old self).has(other) }
 
   node = @nodes[id]
   path = path_via(@nodes[node.previous].spot, spot, @nodes[node.next].spot)
@@ -137,6 +138,7 @@ pub fn Loops.insert_after(edit self, id: Size, spot: Spot) -> Bool {
   claim identical(@sheet.walls, old @sheet.walls) and @starts.size == old @starts.size
   claim @nodes.size == old @nodes.size + Int(result)
   claim if result { @nodes[old @nodes.size].spot == spot }
+  claim every other in 0..old @nodes.size { @has(other) == (old self).has(other) }
 
   node = @nodes[id]
   new_id = @nodes.size
@@ -194,8 +196,18 @@ pub fn Loops.walk(self, loop_number: Size) -> List<Size> {
 
 // Returns the ids of the points of every loop.
 pub fn Loops.all_points(self) -> List<Size> {
+  claim every id: Size { result.count_of(id) == Int(@has(id)) }
+
   var ids = List<Size>()
-  for loop_number in 0..@starts.size { ids.append(@walk(loop_number)) }
+  for loop_number in 0..@starts.size {
+    invariant every id: Size {
+      ids.count_of(id) == Int(@has(id) and @nodes[id].loop_number < loop_number)
+    }
+
+    proof a_lap_has_each_point_once(self, loop_number)
+    ids.append(@walk(loop_number))
+  }
+
   ids
 }
 

@@ -9,3 +9,11 @@ pub proof fn order_carries_over(first: Loops, second: Loops, third: Loops) {
 
   claim keeps_order(first, third)
 }
+
+proof fn a_lap_has_each_point_once(loops: Loops, number: Size) {
+  require number < loops.laps.size
+
+  claim every id: Size {
+    loops.laps[number].count_of(id) == Int(loops.has(id) and loops.nodes[id].loop_number == number)
+  }
+}
