@@ -1,5 +1,7 @@
 // Exact geometry on the integer drawing grid. Nothing here rounds or overflows.
 
+part proofs/rays
+
 // A place on the drawing grid.
 pub data Spot { x: i32, y: i32 }
 
@@ -84,6 +86,39 @@ pub fn Segment.is_hit_from(self, probe: Segment) -> Bool {
   is_rising = 2 * Int(@to.y) > doubled_y
   is_rising != (2 * Int(@from.y) > doubled_y)
     and is_rising == (@side_of(probe.from) + @side_of(probe.to) > 0)
+}
+
+// Whether a ray from `spot`, along the x axis, passes through this segment. An end that's level
+// with the ray counts as being at a lower y, so a ray through a joint passes through just one edge.
+pub spec fn Segment.is_in_ray_from(self, spot: Spot) -> Bool {
+  opaque
+  is_in_ray(place(@from), place(@to), place(spot))
+}
+
+// Whether a closed line surrounds a spot that isn't on it. A ray from there crosses it an odd
+// number of times.
+pub spec fn surrounds(line: [Segment], spot: Spot) -> Bool {
+  opaque
+  line.count(side => side.is_in_ray_from(spot)) % 2 == 1
+}
+
+pub spec fn is_closed(line: [Segment]) -> Bool {
+  line.size > 0
+    and line[line.size - 1].to == line[0].from
+    and every at in 1..line.size { line[at - 1].to == line[at].from }
+}
+
+// A spot whose coordinates have no limit.
+spec data Place { x: Int, y: Int }
+
+spec fn place(spot: Spot) -> Place { Place { x: spot.x, y: spot.y } }
+
+spec fn turn(a: Place, b: Place, c: Place) -> Int {
+  (b.x - a.x) * (c.y - a.y) - (b.y - a.y) * (c.x - a.x)
+}
+
+spec fn is_in_ray(a: Place, b: Place, start: Place) -> Bool {
+  (a.y > start.y) != (b.y > start.y) and (b.y > start.y) == (turn(a, b, start) > 0)
 }
 
 // A coordinate that's `part / whole` of the way from `from` to `to`, multiplied by `whole`.
