@@ -1,6 +1,8 @@
 // The lines on the paper. Every change goes through here, and is refused if lines would meet.
 
-import ./geometry { Bounds, Segment, clash, meet }
+part proofs/sweeps
+
+import ./geometry { Bounds, Segment, Spot, clash, meet }
 import ./segment_index { Search, SegmentIndex }
 
 // Why a loop or a boundary wasn't added.
@@ -44,6 +46,47 @@ spec fn clashes_with_none(index: SegmentIndex, edge: Segment) -> Bool {
   every id: Size {
     if index.get(id) is some(other) { not clash(edge, other) }
   }
+}
+
+// Changing the edges with these two ids leaves the start of every other line on the side of them
+// where it was. That leaves out the edges which they join, since those are on neither side.
+pub spec fn sweeps_nothing(sheet: Sheet, first_id: Size, second_id: Size, path: Path) -> Bool {
+  opaque
+  was = sheet.path_at(first_id, second_id) else return false
+  every id: Size {
+    not (sheet.walls.get(id) is some(wall) and is_swept(was, path, wall))
+      and not (id != first_id
+        and id != second_id
+        and sheet.edges.get(id) is some(edge)
+        and is_swept(was, path, edge))
+  }
+}
+
+// The segment meets neither path, and starts in the space between them.
+pub spec fn is_swept(was: Path, path: Path, segment: Segment) -> Bool {
+  opaque
+  have_the_same_ends(was, path)
+    and not was.meets(segment)
+    and not path.meets(segment)
+    and (was.crossings(segment.from) + path.crossings(segment.from)) % 2 == 1
+}
+
+pub spec fn Sheet.path_at(self, first_id: Size, second_id: Size) -> Path? {
+  Path { first: try @edges.get(first_id), second: @edges.get(second_id) }
+}
+
+pub spec fn have_the_same_ends(a: Path, b: Path) -> Bool {
+  a.is_joined()
+    and b.is_joined()
+    and a.first.from == b.first.from
+    and (a.second else a.first).to == (b.second else b.first).to
+}
+
+spec fn Path.is_joined(self) -> Bool { @second is not some(second) or second.from == @first.to }
+
+// How many of its edges a ray from the spot passes through.
+pub spec fn Path.crossings(self, spot: Spot) -> Int {
+  Int(@first.is_in_ray_from(spot)) + Int(@second is some(second) and second.is_in_ray_from(spot))
 }
 
 pub fn Sheet.new() -> Sheet {
@@ -147,6 +190,8 @@ pub fn Sheet.reroute(edit self, first_id: Size, second_id: Size, path: Path) -> 
     id == first_id or id == second_id or @edges.get(id) == (old @edges).get(id)
   }
 
+  claim if result { sweeps_nothing(old self, first_id, second_id, path) }
+
   first = @edges.get(first_id) else panic("only an edge that's drawn is rerouted")
   was = Path { first, second: @edges.get(second_id) }
   if not path.is_drawable() { return false }
@@ -161,6 +206,10 @@ pub fn Sheet.reroute(edit self, first_id: Size, second_id: Size, path: Path) -> 
     if @walls.get(id) is some(wall) { not path.meets(wall) }
   }
 
+  prove every id: Size {
+    if @walls.get(id) is some(wall) { not is_swept(was, path, wall) }
+  }
+
   @edges.find(area, edit @search)
   for edge in @search.found {
     if edge.id == first_id or edge.id == second_id { continue }
@@ -170,6 +219,12 @@ pub fn Sheet.reroute(edit self, first_id: Size, second_id: Size, path: Path) -> 
   prove every id: Size {
     if id != first_id and id != second_id and @edges.get(id) is some(edge) {
       not path.clashes_with(edge)
+    }
+  }
+
+  prove every id: Size {
+    if id != first_id and id != second_id and @edges.get(id) is some(edge) {
+      not is_swept(was, path, edge)
     }
   }
 

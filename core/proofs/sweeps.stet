@@ -1,0 +1,21 @@
+// Shows that the sheet's test for a jump misses nothing.
+
+part of sheet
+
+proof fn what_is_swept_is_found(was: Path, path: Path, segment: Segment) {
+  about is_swept(was, path, segment)
+
+  claim if is_swept(was, path, segment) {
+    segment.bounds().overlaps(path.bounds().union(was.bounds())) and is_between(was, path, segment)
+  }
+
+  area = path.bounds().union(was.bounds())
+  geometry.a_ray_from_outside(was.first, area, segment)
+  geometry.a_ray_from_outside(path.first, area, segment)
+  geometry.a_ray_from_outside(was.second else was.first, area, segment)
+  geometry.a_ray_from_outside(path.second else path.first, area, segment)
+  geometry.a_ray_from_the_middle(was.first, segment)
+  geometry.a_ray_from_the_middle(path.first, segment)
+  geometry.a_ray_from_the_middle(was.second else was.first, segment)
+  geometry.a_ray_from_the_middle(path.second else path.first, segment)
+}
