@@ -1,8 +1,8 @@
 // Links the sheet's edges into closed loops. An edge has the id of the point where it starts.
 
-part proofs/order
+part proofs/order, proofs/sides
 
-import ./geometry { Segment, Spot, meet }
+import ./geometry { Segment, Spot, meet, surrounds }
 import ./segment_index { SegmentIndex }
 import ./sheet { Path, Refusal, Sheet }
 
@@ -34,6 +34,7 @@ pub type Loops {
     if @sheet.edges.get(id) is not none { @laps.get(node.loop_number) is some(lap) and lap.has(id) }
   }
   claim every method { keeps_order(old self, self) }
+  claim every method { keeps_sides(old self, self) }
 
 // A point's neighbors are drawn too, and lead back to it, and its edge ends at the next one.
 spec fn is_linked(edges: SegmentIndex, nodes: [Node], id: Size) -> Bool {
@@ -80,6 +81,54 @@ pub spec fn agree_on_order(was: [Size], now: [Size]) -> Bool {
       }
     }
   }
+}
+
+// Of the loops and walls that there were, none has got into or out of a loop, and no loop has got
+// into or out of a fence. Each is wholly on one side, so one of its spots can stand for it.
+pub spec fn keeps_sides(was: Loops, now: Loops) -> Bool {
+  opaque
+  was.laps.size <= now.laps.size
+    and every id: Size {
+      if was.sheet.walls.get(id) is some(wall) { now.sheet.walls.get(id) == wall }
+    }
+    and every number in 0..was.laps.size {
+      every other in 0..was.laps.size {
+        other == number
+          or surrounds(now.line(number), now.start(other))
+            == surrounds(was.line(number), was.start(other))
+      }
+        and every id: Size {
+          if was.sheet.walls.get(id) is some(wall) {
+            surrounds(now.line(number), wall.from) == surrounds(was.line(number), wall.from)
+          }
+        }
+        and every fence: List<Segment> {
+          if is_fence(fence, was.sheet.walls) {
+            surrounds(fence, now.start(number)) == surrounds(fence, was.start(number))
+          }
+        }
+    }
+}
+
+// A closed line that's made of walls, as a closed boundary is.
+pub spec fn is_fence(line: [Segment], walls: SegmentIndex) -> Bool {
+  geometry.is_closed(line) and every side in line {
+    any id: Size { walls.get(id) == side }
+  }
+}
+
+// A loop's edges, in order.
+pub spec fn Loops.line(self, number: Int) -> [Segment] {
+  (@laps.get(number) else []).map(id => edge_or_dot(@sheet.edges, id))
+}
+
+pub spec fn Loops.start(self, number: Int) -> Spot {
+  edge_or_dot(@sheet.edges, @starts.get(number) else 0).from
+}
+
+// Each point of a loop has an edge, but a spec function needs a value for every id.
+spec fn edge_or_dot(edges: SegmentIndex, id: Size) -> Segment {
+  edges.get(id) else Segment { from: Spot { x: 0, y: 0 }, to: Spot { x: 0, y: 0 } }
 }
 
 pub fn Loops.new() -> Loops { Loops {} }
@@ -129,6 +178,7 @@ pub fn Loops.move(edit self, id: Size, spot: Spot) -> Bool {
   if not @sheet.reroute(node.previous, id, path) { return false }
 
   @nodes[id].spot = spot
+  proof a_reroute_keeps_sides(old self, self, node.previous, id, path)
   true
 }
 
@@ -142,9 +192,8 @@ pub fn Loops.insert_after(edit self, id: Size, spot: Spot) -> Bool {
 
   node = @nodes[id]
   new_id = @nodes.size
-  if not @sheet.reroute(id, new_id, path_via(node.spot, spot, @nodes[node.next].spot)) {
-    return false
-  }
+  path = path_via(node.spot, spot, @nodes[node.next].spot)
+  if not @sheet.reroute(id, new_id, path) { return false }
 
   @nodes.push(Node { spot, previous: id, next: node.next, loop_number: node.loop_number })
   @nodes[id].next = new_id
@@ -152,6 +201,7 @@ pub fn Loops.insert_after(edit self, id: Size, spot: Spot) -> Bool {
   spec lap = @laps[node.loop_number]
   spec at = lap.find(id) else 0
   @laps = proof_only(@laps.with_item_at(node.loop_number, lap[..at + 1] + [new_id] + lap[at + 1..]))
+  proof a_reroute_keeps_sides(old self, self, id, new_id, path)
   true
 }
 
@@ -172,6 +222,7 @@ pub fn Loops.remove(edit self, id: Size) -> Bool {
   spec lap = @laps[node.loop_number]
   spec at = lap.find(id) else 0
   @laps = proof_only(@laps.with_item_at(node.loop_number, lap.without(at)))
+  proof a_reroute_keeps_sides(old self, self, node.previous, id, Path { first: shortcut })
   true
 }
 

@@ -19,3 +19,11 @@ proof fn what_is_swept_is_found(was: Path, path: Path, segment: Segment) {
   geometry.a_ray_from_the_middle(was.second else was.first, segment)
   geometry.a_ray_from_the_middle(path.second else path.first, segment)
 }
+
+pub proof fn crossings_keep_their_parity(was: Path, path: Path, segment: Segment) {
+  require have_the_same_ends(was, path), not is_swept(was, path, segment)
+  require not meet(was.first, segment), not meet(was.second else was.first, segment)
+  require not meet(path.first, segment), not meet(path.second else path.first, segment)
+
+  claim (was.crossings(segment.from) + path.crossings(segment.from)) % 2 == 0
+}
