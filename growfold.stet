@@ -5,8 +5,8 @@ part proofs/outlines
 import random
 import ./core/body { Body }
 import ./core/forces { Scale }
-import ./core/geometry { Segment, share_just_their_joint, share_nothing }
-import ./core/loops { Loops, agree_on_order, keeps_order }
+import ./core/geometry { Segment, share_just_their_joint, share_nothing, surrounds }
+import ./core/loops { Loops, agree_on_order, is_fence, keeps_order, keeps_sides }
 import ./core/segment_index { Search, SegmentIndex }
 import ./core/sheet
 import ./core/vector { Vector }
@@ -91,6 +91,7 @@ pub type Growth {
       and (old @ring_wall_counts).is_prefix_of(@ring_wall_counts)
   }
   claim every method { keeps_order(old @loops, @loops) }
+  claim every method { keeps_sides(old @loops, @loops) }
   // A boundary, once it's added, stays where it is.
   claim every method {
     every id: Size {
@@ -170,6 +171,9 @@ export fn Growth.tick(edit self, rate_at: fn(Spot) -> F64) {
 
   // What the caller sees after the tick, set beside what it saw before.
   claim stay_in_order((old self).outlines(), @outlines(), old @loops.nodes.size)
+  claim stay_on_their_sides((old self).outlines(), @outlines(), old @loops.sheet.walls) by {
+    shown_outlines_stay_on_their_sides(old @loops, @loops, (old self).outlines(), @outlines())
+  }
 
   // A ring is kept just when it's due, and is a true copy of its tick.
   claim @ticks == old @ticks + 1
@@ -187,6 +191,7 @@ export fn Growth.tick(edit self, rate_at: fn(Spot) -> F64) {
 
   // Pruning comes first, since the forces take far longer on a finely drawn starting loop.
   for id in @loops.all_points() {
+    invariant keeps_sides(old @loops, @loops)
     invariant keeps_order(old @loops, @loops) and @loops.starts.size == old @loops.starts.size
     invariant @loops.nodes.size == old @loops.nodes.size
 
@@ -202,6 +207,7 @@ export fn Growth.tick(edit self, rate_at: fn(Spot) -> F64) {
   ids = @loops.all_points()
   spec pruned = @loops
   for id in ids {
+    invariant keeps_sides(old @loops, @loops)
     invariant keeps_order(old @loops, @loops) and @loops.starts.size == old @loops.starts.size
     invariant @loops.nodes.size == old @loops.nodes.size
     invariant every other: Size { @loops.has(other) == pruned.has(other) }
@@ -211,6 +217,7 @@ export fn Growth.tick(edit self, rate_at: fn(Spot) -> F64) {
 
   // Growth comes last, so that the caller finds each new point at the spot that it was asked about.
   for done, id in ids {
+    invariant keeps_sides(old @loops, @loops)
     invariant keeps_order(old @loops, @loops) and @loops.starts.size == old @loops.starts.size
     invariant every other in 0..pruned.nodes.size { @loops.has(other) == pruned.has(other) }
     invariant ask_rate.calls.size == done
@@ -362,6 +369,8 @@ spec fn Outline.edge(self, at: Int) -> Segment {
   Segment { from: @points[at].spot, to: @points[following(at, @points.size)].spot }
 }
 
+spec fn Outline.edges(self) -> [Segment] { range_list(0, @points.size).map(at => @edge(at)) }
+
 // This leaves just one list of outlines that a Growth can have.
 spec fn Growth.is_shown_by(self, outlines: [Outline]) -> Bool {
   show(outlines, @loops) and every outline in outlines { @has_ages_of(outline) }
@@ -389,6 +398,40 @@ spec fn stay_in_order(was: [Outline], now: [Outline], first_new_id: Size) -> Boo
   now.size == was.size and every number, outline in was {
     agree_on_order(outline.ids(), now[number].ids())
       and every id in now[number].ids() { outline.ids().has(id) or id >= first_new_id }
+  }
+}
+
+// Nothing has got into or out of an outline, and no outline has got into or out of a closed
+// boundary.
+spec fn stay_on_their_sides(was: [Outline], now: [Outline], walls: SegmentIndex) -> Bool {
+  opaque
+  now.size == was.size and every number, outline in was {
+    (before, after) = (outline.edges(), now[number].edges())
+    every other in 0..was.size {
+      other == number or is_on_the_same_side(was[other], before, now[other], after)
+    }
+      and every id: Size {
+        if walls.get(id) is some(wall) {
+          surrounds(before, wall.from) == surrounds(after, wall.from)
+        }
+      }
+      and every fence: List<Segment> {
+        if is_fence(fence, walls) { is_on_the_same_side(outline, fence, now[number], fence) }
+      }
+  }
+}
+
+// All of an outline's points are on the side of a closed line where all of its points were.
+spec fn is_on_the_same_side(
+  was: Outline,
+  old_line: [Segment],
+  now: Outline,
+  line: [Segment],
+) -> Bool {
+  every old_point in was.points {
+    every point in now.points {
+      surrounds(line, point.spot) == surrounds(old_line, old_point.spot)
+    }
   }
 }
 

@@ -99,3 +99,82 @@ proof fn drawn_outlines_miss_the_walls(loops: Loops, outlines: [Outline]) {
     }
   }
 }
+
+proof fn shown_outlines_stay_on_their_sides(
+  was: Loops,
+  now: Loops,
+  before: [Outline],
+  after: [Outline],
+) {
+  require show(before, was), show(after, now), before.size == after.size, keeps_sides(was, now)
+
+  claim stay_on_their_sides(before, after, was.sheet.walls)
+
+  prove every number, outline in before {
+    outline.edges() == was.line(number) and after[number].edges() == now.line(number)
+  } by {
+    an_outline_has_its_loops_edges(was, outline, number)
+    an_outline_has_its_loops_edges(now, after[number], number)
+  }
+
+  prove every number in 0..before.size {
+    every other in 0..before.size {
+      if other != number {
+        is_on_the_same_side(before[other], was.line(number), after[other], now.line(number))
+      }
+    }
+  } by {
+    an_outline_is_on_one_side_of_a_loop(was, before[other], other, number)
+    an_outline_is_on_one_side_of_a_loop(now, after[other], other, number)
+  }
+
+  prove every number, outline in before {
+    every fence: List<Segment> {
+      if is_fence(fence, was.sheet.walls) {
+        is_on_the_same_side(outline, fence, after[number], fence)
+      }
+    }
+  } by {
+    an_outline_is_on_one_side_of_a_fence(was, outline, number, fence)
+    an_outline_is_on_one_side_of_a_fence(now, after[number], number, fence)
+  }
+}
+
+proof fn an_outline_has_its_loops_edges(drawing: Loops, outline: Outline, number: Int) {
+  require outline.shows(drawing, number)
+
+  claim outline.edges() == drawing.line(number)
+
+  prove every at, point in outline.points { drawing.sheet.edges.get(point.id) == outline.edge(at) }
+}
+
+proof fn an_outline_is_on_one_side_of_a_loop(
+  drawing: Loops,
+  outline: Outline,
+  number: Int,
+  other: Int,
+) {
+  require outline.shows(drawing, number), 0 <= other < drawing.laps.size, other != number
+
+  claim every point in outline.points {
+    surrounds(drawing.line(other), point.spot)
+      == surrounds(drawing.line(other), drawing.start(number))
+  } by {
+    loops.a_loop_is_on_one_side_of_another(drawing, other, point.id)
+  }
+}
+
+proof fn an_outline_is_on_one_side_of_a_fence(
+  drawing: Loops,
+  outline: Outline,
+  number: Int,
+  fence: [Segment],
+) {
+  require outline.shows(drawing, number), is_fence(fence, drawing.sheet.walls)
+
+  claim every point in outline.points {
+    surrounds(fence, point.spot) == surrounds(fence, drawing.start(number))
+  } by {
+    loops.a_loop_is_on_one_side_of_a_fence(drawing, fence, point.id)
+  }
+}
