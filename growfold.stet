@@ -112,6 +112,8 @@ export fn Growth.new(settings: Settings) -> Growth fails BadSettings {
 // among the outlines. A spot that repeats the one before it is left out, and so is a last spot
 // that repeats the first.
 export fn Growth.add_loop(edit self, spots: [Spot]) -> Size fails Refusal {
+  claim if fails { @is_the_same_as(old self) }
+
   var corners = copy spots
   corners.dedup()
   if corners.size > 1 and corners.last() == corners.first() { _ = corners.pop() }
@@ -134,12 +136,16 @@ export fn Growth.add_loop(edit self, spots: [Spot]) -> Size fails Refusal {
 // Adds a fixed line of at least two spots, which no outline will touch. If it's closed, its last
 // spot is joined to its first. Boundaries may cross each other.
 export fn Growth.add_boundary(edit self, spots: [Spot], is_closed: Bool) fails Refusal {
+  claim if fails { @is_the_same_as(old self) }
   claim if succeeds {
     every at in 0..(if is_closed { spots.size } else { spots.size - 1 }) {
       @loops.sheet.walls.get(old @loops.sheet.wall_count + at)
         == Segment { from: spots[at], to: spots[following(at, spots.size)] }
     }
   }
+
+  // So the rule that nothing gets into or out of a fence covers it.
+  claim if succeeds and is_closed { is_fence(sides(spots), @loops.sheet.walls) }
 
   @loops.add_boundary(spots, is_closed)
 }
@@ -361,6 +367,23 @@ export fn Growth.tick_count(self) -> Size { @ticks }
 
 spec fn following(at: Int, count: Int) -> Int {
   if at + 1 == count { 0 } else { at + 1 }
+}
+
+spec fn sides(spots: [Spot]) -> [Segment] {
+  range_list(0, spots.size)
+    .map(at => Segment { from: spots[at], to: spots[following(at, spots.size)] })
+}
+
+// Everything is the same, but for the working space of the sheet's searches.
+spec fn Growth.is_the_same_as(self, other: Growth) -> Bool {
+  @loops.is_the_same_as(other.loops)
+    and identical(@scale, other.scale)
+    and @ticks_per_ring == other.ticks_per_ring
+    and identical(@rng, other.rng)
+    and @ticks == other.ticks
+    and @kept_rings == other.kept_rings
+    and identical(@bodies, other.bodies)
+    and @ancestries == other.ancestries
 }
 
 spec fn Outline.ids(self) -> [Size] { @points.map(point => point.id) }

@@ -131,11 +131,22 @@ spec fn edge_or_dot(edges: SegmentIndex, id: Size) -> Segment {
   edges.get(id) else Segment { from: Spot { x: 0, y: 0 }, to: Spot { x: 0, y: 0 } }
 }
 
+// Everything is the same, but for the working space of the sheet's searches.
+pub spec fn Loops.is_the_same_as(self, other: Loops) -> Bool {
+  @nodes == other.nodes
+    and @starts == other.starts
+    and @laps == other.laps
+    and identical(@sheet.edges, other.sheet.edges)
+    and identical(@sheet.walls, other.sheet.walls)
+    and @sheet.wall_count == other.sheet.wall_count
+}
+
 pub fn Loops.new() -> Loops { Loops {} }
 
 // Adds a loop through the spots, whose points get the next ids.
 pub fn Loops.add_loop(edit self, spots: [Spot]) fails Refusal {
   claim identical(@sheet.walls, old @sheet.walls)
+  claim if fails { @is_the_same_as(old self) }
 
   if spots.size < 3 { fail :too_few_points }
 
@@ -156,6 +167,7 @@ pub fn Loops.add_loop(edit self, spots: [Spot]) fails Refusal {
 // Adds a boundary through the spots. If it's closed, the last is joined to the first.
 pub fn Loops.add_boundary(edit self, spots: [Spot], is_closed: Bool) fails Refusal {
   claim every id in 0..old @sheet.wall_count { @sheet.walls.get(id) == (old @sheet).walls.get(id) }
+  claim if fails { @is_the_same_as(old self) }
 
   if spots.size < 2 { fail :too_few_points }
 

@@ -147,7 +147,10 @@ pub fn Sheet.add_edges(edit self, first_id: Size, edges: [Segment]) fails Refusa
 // Adds all of the walls or none.
 pub fn Sheet.add_walls(edit self, walls: [Segment]) fails Refusal {
   claim identical(@edges, old @edges)
-  claim if fails { identical(@walls, old @walls) }
+  claim if fails {
+    identical(@walls, old @walls) and @wall_count == old @wall_count
+  }
+
   claim if succeeds {
     every at, wall in walls { @walls.get(old @wall_count + at) == wall }
   }
