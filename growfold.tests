@@ -175,6 +175,10 @@ fn check_ages_and_parents(growth: Growth, before: Outline, now: Outline) {
     expect point.age == 0
     expect growth.ancestry(point.id)?.parents == parents
     expect growth.ancestry(point.id)?.born == growth.tick_count()
+
+    lineage = [point.id, parents.before, parents.after].filter_map(id => growth.ancestry(id))
+    expect lineage[0].founder == lineage[1].founder
+    expect lineage[0].generation == 1 + max(lineage[1].generation, lineage[2].generation)
   }
 }
 
@@ -212,6 +216,43 @@ test "cramped shapes and wild rates keep every rule" (
   for _ in 0..20 {
     tick_and_check(edit growth, [square(-1, -1, 18)], spot => rates[Int(spot.x).floor_mod(3)])
   }
+}
+
+type Shift = i32 where 0 <= it <= 12
+type Call = draw(Shape, Shift, Shift) | fence(Shape, Shift, Shift) | run
+type Calls = List<Call> where it.size <= 24
+
+fn shifted(shape: Shape, dx: Shift, dy: Shift) -> List<Spot> {
+  shape.map(((x, y)) => Spot { x: x + 2 * dx, y: y + 2 * dy })
+}
+
+// The twin is only given the calls that were accepted.
+test "calls in any order keep every rule, and refused ones leave no trace" (
+  calls: Calls,
+  seed: u64,
+) {
+  settings = Settings { spacing: 6, seed, ticks_per_ring: 2 }
+  var growth = planted(square(10, 10, 12), settings)
+  var twin = planted(square(10, 10, 12), settings), fences = List<List<Spot>>()
+  for call in calls + [Call.run] {
+    match call {
+      :draw(shape, dx, dy) => {
+        number = growth.add_loop(shifted(shape, dx, dy)) catch _ { continue }
+        expect twin.add_loop(shifted(shape, dx, dy)) == number
+      }
+      :fence(shape, dx, dy) => {
+        growth.add_boundary(shifted(shape, dx, dy), true) catch _ { continue }
+        twin.add_boundary(shifted(shape, dx, dy), true)
+        fences.push(shifted(shape, dx, dy))
+      }
+      :run => for _ in 0..5 {
+        tick_and_check(edit growth, fences, _ => 5.0)
+        twin.tick(_ => 5.0)
+      }
+    }
+  }
+
+  expect growth.outlines() == twin.outlines() and growth.rings() == twin.rings()
 }
 
 test "loops at the corners of the grid keep every rule, at any spacing" {
@@ -285,6 +326,24 @@ test "of two points that are squeezed together, the younger is removed" {
   _ = growth.add_loop(spots([(0, 0), (1000, 0), (1001, 0), (2000, 0), (1000, 2000), (0, 1)]))
   tick_and_check(edit growth, [], _ => 0.0)
   expect growth.outlines()[0].points.map(point => Int(point.id)) == [0, 1, 3, 4]
+}
+
+test "a starting point is removed if it's under an eighth of the spacing, or 2, from an older one" {
+  (spacing, limit) = each((i32(400), i32(50)), (8, 2))
+  gap = each(limit - 1, limit)
+  var growth = Growth(Settings { spacing })
+  _ = growth.add_loop(spots([(0, 0), (gap, 0), (4000, 0), (0, 4000)]))
+  growth.tick(_ => 0.0)
+  expect growth.point_count() == if gap < limit { 3 } else { 4 }
+}
+
+test "a starting edge splits at any rate if it's over half the spacing, and over 4" {
+  (spacing, limit) = each((i32(400), i32(200)), (4, 4))
+  side = each(limit - 1, limit + 1)
+  var growth = Growth(Settings { spacing })
+  _ = growth.add_loop(square(0, 0, side))
+  growth.tick(_ => 1e-9)
+  expect growth.point_count() == if side > limit { 8 } else { 4 }
 }
 
 test "a point's ancestry leads back to a starting edge" {
