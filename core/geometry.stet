@@ -184,6 +184,7 @@ proof fn an_overlap_is_found(first: Segment, second: Segment, back: Int, on: Int
 
   claim doubles_back(first, second) or (back == 0 and on == 0)
 
+  // Unless that point is the joint, the two edges are in line.
   prove first.side_of(second.to) * on == 0
 }
 

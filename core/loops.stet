@@ -267,7 +267,6 @@ pub fn Loops.all_points(self) -> List<Size> {
       ids.count_of(id) == Int(@has(id) and @nodes[id].loop_number < loop_number)
     }
 
-    proof a_lap_has_each_point_once(self, loop_number)
     ids.append(@walk(loop_number))
   }
 

@@ -129,6 +129,7 @@ fn find_in_groups(boxes: [Bounds], groups: [Size], area: Bounds, edit hits: List
   hits.grow_to(groups.size * fan_out, 0)
   var count = 0
   for group in groups {
+    // There's room for every position of every group.
     invariant 0 <= count <= hits.size
 
     for at in group * fan_out..min((group + 1) * fan_out, boxes.size) {

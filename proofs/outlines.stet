@@ -113,6 +113,7 @@ proof fn shown_outlines_stay_on_their_sides(
   prove every number, outline in before {
     outline.edges() == was.line(number) and after[number].edges() == now.line(number)
   } by {
+    // That holds both before and after.
     an_outline_has_its_loops_edges(was, outline, number)
     an_outline_has_its_loops_edges(now, after[number], number)
   }
@@ -144,8 +145,6 @@ proof fn an_outline_has_its_loops_edges(drawing: Loops, outline: Outline, number
   require outline.shows(drawing, number)
 
   claim outline.edges() == drawing.line(number)
-
-  prove every at, point in outline.points { drawing.sheet.edges.get(point.id) == outline.edge(at) }
 }
 
 proof fn an_outline_is_on_one_side_of_a_loop(

@@ -39,6 +39,8 @@ proof fn a_ray_only_changes_at_an_end(a: Place, b: Place, p: Place, q: Place) {
   turns_agree(a, b, q, p)
   turns_agree(p, q, a, b)
   turns_agree(p, q, b, a)
+
+  // Going the other way along a segment reverses its turns.
   prove turn(q, p, a) == -turn(p, q, a) and turn(q, p, b) == -turn(p, q, b)
   prove turn(b, a, p) == -turn(a, b, p) and turn(b, a, q) == -turn(a, b, q)
 }
@@ -53,6 +55,7 @@ proof fn turn_from_beside(a: Place, b: Place, c: Place) {
     have_one_sign(turn(a, b, c), a.y - b.y)
   }
 
+  // Both terms have the same sign, or one is zero.
   prove turn(a, b, c) == (b.x - c.x) * (c.y - a.y) + (a.x - c.x) * (b.y - c.y)
 }
 
@@ -78,7 +81,6 @@ pub proof fn a_segment_is_on_one_side(line: [Segment], probe: Segment) {
   claim surrounds(line, probe.from) == surrounds(line, probe.to)
 
   changes_cancel_out(line, probe, line.size)
-  prove line[..line.size] == line
 }
 
 proof fn changes_cancel_out(line: [Segment], probe: Segment, count: Int) {
@@ -92,7 +94,6 @@ proof fn changes_cancel_out(line: [Segment], probe: Segment, count: Int) {
 
   if count > 1 { changes_cancel_out(line, probe, count - 1) }
   a_ray_from_either_end(line[count - 1], probe)
-  prove line[..count] == line[..count - 1] + [line[count - 1]]
 }
 
 spec fn Segment.shades(self, end: Spot) -> Bool {
@@ -141,11 +142,12 @@ pub proof fn a_ray_from_the_middle(side: Segment, probe: Segment) {
 
   (a, b) = (halfway(side.from, side.from), halfway(side.to, side.to))
   (start, middle) = (halfway(probe.from, probe.from), halfway(probe.from, probe.to))
+
+  // Doubling changes the size of each turn, but not its sign.
   prove turn(a, b, start) == 4 * side.side_of(probe.from)
   prove turn(a, b, middle) == 2 * (side.side_of(probe.from) + side.side_of(probe.to))
   prove turn(start, middle, a) == 2 * probe.side_of(side.from)
   prove turn(start, middle, b) == 2 * probe.side_of(side.to)
-  prove turn(place(side.from), place(side.to), place(probe.from)) == side.side_of(probe.from)
   if not meet(side, probe) { a_ray_only_changes_at_an_end(a, b, start, middle) }
 }
 
@@ -169,7 +171,6 @@ pub proof fn a_rectangle_surrounds_just_its_inside(low: Spot, high: Spot, spot: 
 
   sides = rectangle(low, high)
   is_level = low.y < spot.y < high.y
-  prove not sides[0].is_in_ray_from(spot) and not sides[2].is_in_ray_from(spot)
   prove sides[1].is_in_ray_from(spot) == (is_level and spot.x < high.x)
   prove sides[3].is_in_ray_from(spot) == (is_level and spot.x < low.x)
 }

@@ -127,6 +127,8 @@ proof fn a_wall_stays_on_its_side(
   if was.sheet.walls.get(id) is some(wall)
       and was.sheet.path_at(first_id, second_id) is some(old_path) {
     prove not sheet.is_swept(old_path, path, wall)
+
+    // The wall meets the loop neither before the change nor after it.
     prove not meet(old_path.first, wall) and not meet(old_path.second else old_path.first, wall)
     prove not meet(path.first, wall) and not meet(path.second else path.first, wall)
     sheet.crossings_keep_their_parity(old_path, path, wall)
