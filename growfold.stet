@@ -1,6 +1,6 @@
 // Grows closed curves into coral-like folds, without ever letting them cross.
 
-part proofs/outlines
+part proofs/outlines, proofs/ticks
 
 import random
 import ./core/body { Body }
@@ -176,7 +176,10 @@ export fn Growth.tick(edit self, rate_at: fn(Spot) -> F64) {
   }
 
   // What the caller sees after the tick, set beside what it saw before.
-  claim stay_in_order((old self).outlines(), @outlines(), old @loops.nodes.size)
+  claim stay_in_order((old self).outlines(), @outlines(), old @loops.nodes.size) by {
+    shown_outlines_stay_in_order(old @loops, @loops, (old self).outlines(), @outlines())
+  }
+
   claim stay_on_their_sides((old self).outlines(), @outlines(), old @loops.sheet.walls) by {
     shown_outlines_stay_on_their_sides(old @loops, @loops, (old self).outlines(), @outlines())
   }
@@ -196,13 +199,31 @@ export fn Growth.tick(edit self, rate_at: fn(Spot) -> F64) {
   @ticks += 1
 
   // Pruning comes first, since the forces take far longer on a finely drawn starting loop.
+  @prune_all()
+  ids = @loops.all_points()
+  @move_all(ids)
+
+  // Growth comes last, so that the caller finds each new point at the spot that it was asked about.
+  @grow_all(ids, rate_at)
+
+  if @ticks_per_ring > 0 and @ticks % @ticks_per_ring == 0 {
+    @kept_rings.push(Ring { tick: @ticks, outlines: @outlines() })
+    @ring_wall_counts = proof_only(@ring_wall_counts + [@loops.sheet.wall_count])
+  }
+}
+
+fn Growth.prune_all(edit self) {
+  claim @follows(old self) and @loops.nodes.size == old @loops.nodes.size
+
   for id in @loops.all_points() {
-    invariant keeps_sides(old @loops, @loops)
-    invariant keeps_order(old @loops, @loops) and @loops.starts.size == old @loops.starts.size
-    invariant @loops.nodes.size == old @loops.nodes.size
+    invariant @follows(old self) and @loops.nodes.size == old @loops.nodes.size
 
     @prune(id)
   }
+}
+
+fn Growth.move_all(edit self, ids: [Size]) {
+  claim @follows(old self) and @keeps_the_points_of(old self)
 
   // All the forces are found before anything moves, or points would drift along their loops.
   var search = Search.new()
@@ -210,32 +231,24 @@ export fn Growth.tick(edit self, rate_at: fn(Spot) -> F64) {
     forces.accelerate(@loops, loop_number, @scale, edit @bodies, edit search)
   }
 
-  ids = @loops.all_points()
-  spec pruned = @loops
   for id in ids {
-    invariant keeps_sides(old @loops, @loops)
-    invariant keeps_order(old @loops, @loops) and @loops.starts.size == old @loops.starts.size
-    invariant @loops.nodes.size == old @loops.nodes.size
-    invariant every other: Size { @loops.has(other) == pruned.has(other) }
+    invariant @follows(old self) and @keeps_the_points_of(old self)
 
     @advance(id)
   }
+}
 
-  // Growth comes last, so that the caller finds each new point at the spot that it was asked about.
+fn Growth.grow_all(edit self, ids: [Size], rate_at: fn(Spot) -> F64) {
+  claim @follows(old self) and @keeps_the_points_of(old self)
+  claim ask_rate.calls.size == ids.size
+
   for done, id in ids {
-    invariant keeps_sides(old @loops, @loops)
-    invariant keeps_order(old @loops, @loops) and @loops.starts.size == old @loops.starts.size
-    invariant every other in 0..pruned.nodes.size { @loops.has(other) == pruned.has(other) }
+    invariant @follows(old self) and @keeps_the_points_of(old self)
     invariant ask_rate.calls.size == done
 
     spot = @bud(id)
     rate = ask_rate(spot, rate_at)
     if rate > 0.0 { @grow(id, spot, rate) } else { @bodies[id].pause(@length_after(id)) }
-  }
-
-  if @ticks_per_ring > 0 and @ticks % @ticks_per_ring == 0 {
-    @kept_rings.push(Ring { tick: @ticks, outlines: @outlines() })
-    @ring_wall_counts = proof_only(@ring_wall_counts + [@loops.sheet.wall_count])
   }
 }
 
@@ -418,6 +431,7 @@ spec fn Outline.shows(self, loops: Loops, loop_number: Int) -> Bool {
 // Each outline keeps its surviving points in order, and its other points have never been seen
 // before.
 spec fn stay_in_order(was: [Outline], now: [Outline], first_new_id: Size) -> Bool {
+  opaque
   now.size == was.size and every number, outline in was {
     agree_on_order(outline.ids(), now[number].ids())
       and every id in now[number].ids() { outline.ids().has(id) or id >= first_new_id }
@@ -460,6 +474,7 @@ spec fn is_on_the_same_side(
 
 // Each outline is a closed line of three or more points that never meets itself or another.
 spec fn are_uncrossed(outlines: [Outline]) -> Bool {
+  opaque
   every number, outline in outlines {
     outline.is_simple() and every earlier in 0..number { outline.is_apart_from(outlines[earlier]) }
   }
@@ -488,6 +503,7 @@ spec fn Outline.is_apart_from(self, other: Outline) -> Bool {
 
 // No outline shares a point with any of the first `count` walls.
 spec fn miss_walls(outlines: [Outline], walls: SegmentIndex, count: Size) -> Bool {
+  opaque
   every outline in outlines {
     every at in 0..outline.points.size {
       every id in 0..count {

@@ -62,6 +62,7 @@ spec fn is_lap(edges: SegmentIndex, nodes: [Node], ids: [Size], loop_number: Int
 
 // Each point of an older loop is either new, or was in that loop already. Those are still in order.
 pub spec fn keeps_order(was: Loops, now: Loops) -> Bool {
+  opaque
   was.nodes.size <= now.nodes.size
     and was.laps.size <= now.laps.size
     and every number, lap in was.laps {

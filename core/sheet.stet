@@ -1,6 +1,6 @@
 // The lines on the paper. Every change goes through here, and is refused if lines would meet.
 
-part proofs/sweeps
+part proofs/sweeps, proofs/tangles
 
 import ./geometry { Bounds, Segment, Spot, clash, meet }
 import ./segment_index { Search, SegmentIndex }
@@ -233,6 +233,7 @@ pub fn Sheet.reroute(edit self, first_id: Size, second_id: Size, path: Path) -> 
 
   @edges.put(first_id, path.first)
   if path.second is some(second) { @edges.put(second_id, second) } else { @edges.remove(second_id) }
+  proof a_clear_path_adds_no_tangle(old @edges, @edges, first_id, second_id, path)
   true
 }
 
