@@ -8,6 +8,9 @@
 - **When are two sides of a loop just a corner, and not another part?** It's taken to be when they
   narrow steadily to a point, however sharp, or are less than 3¾ spacings apart along the line. The
   sides of a deeper slot or of a neck push each other, unless they're under 5 grid units apart.
+- **When is a stretch that isn't growing folded, and not just pushed?** It's taken to be when its
+  turn changes by 45° or more, between points that are a spacing apart, while the rest of the loop
+  grows by up to 80%. Longer growth can push a sharp corner further than that, by about 60°.
 
 ## Rules that must always hold
 1. No outline crosses or touches itself, another outline or a boundary, on the integer grid.
