@@ -10,7 +10,7 @@
   sides of a deeper slot or of a neck push each other, unless they're under 5 grid units apart.
 - **When is a stretch that isn't growing folded, and not just pushed?** It's taken to be when its
   turn changes by 45° or more, between points that are a spacing apart, while the rest of the loop
-  grows by up to 80%. Longer growth can push a sharp corner further than that, by about 60°.
+  grows for 60 ticks at a rate of 1. Longer growth can push it further, to 62° in one case.
 
 ## Rules that must always hold
 1. No outline crosses or touches itself, another outline or a boundary, on the integer grid.

@@ -14,7 +14,7 @@ pub type Loops {
   pub readonly nodes: List<Node> = [],
   // The point where each loop's outline begins.
   pub readonly starts: List<Size> = [],
-  // Each loop's points, in order from its start. This is only for proofs, and costs nothing.
+  // Each loop's points, in order from its start. This is only for proofs.
   pub readonly laps: ProofOnly<List<List<Size>>> = proof_only([]),
 }
   claim every id: Size {
