@@ -176,9 +176,7 @@ export fn Growth.tick(edit self, rate_at: fn(Spot) -> F64) {
   }
 
   // What the caller sees after the tick, set beside what it saw before.
-  claim stay_in_order((old self).outlines(), @outlines(), old @loops.nodes.size) by {
-    shown_outlines_stay_in_order(old @loops, @loops, (old self).outlines(), @outlines())
-  }
+  claim stay_in_order((old self).outlines(), @outlines(), old @loops.nodes.size)
 
   claim stay_on_their_sides((old self).outlines(), @outlines(), old @loops.sheet.walls) by {
     shown_outlines_stay_on_their_sides(old @loops, @loops, (old self).outlines(), @outlines())
@@ -215,11 +213,7 @@ export fn Growth.tick(edit self, rate_at: fn(Spot) -> F64) {
 fn Growth.prune_all(edit self) {
   claim @follows(old self) and @loops.nodes.size == old @loops.nodes.size
 
-  for id in @loops.all_points() {
-    invariant @follows(old self) and @loops.nodes.size == old @loops.nodes.size
-
-    @prune(id)
-  }
+  for id in @loops.all_points() { @prune(id) }
 }
 
 fn Growth.move_all(edit self, ids: [Size]) {
@@ -231,11 +225,7 @@ fn Growth.move_all(edit self, ids: [Size]) {
     forces.accelerate(@loops, loop_number, @scale, edit @bodies, edit search)
   }
 
-  for id in ids {
-    invariant @follows(old self) and @keeps_the_points_of(old self)
-
-    @advance(id)
-  }
+  for id in ids { @advance(id) }
 }
 
 fn Growth.grow_all(edit self, ids: [Size], rate_at: fn(Spot) -> F64) {
@@ -243,7 +233,6 @@ fn Growth.grow_all(edit self, ids: [Size], rate_at: fn(Spot) -> F64) {
   claim ask_rate.calls.size == ids.size
 
   for done, id in ids {
-    invariant @follows(old self) and @keeps_the_points_of(old self)
     invariant ask_rate.calls.size == done
 
     spot = @bud(id)

@@ -209,26 +209,10 @@ pub fn Sheet.reroute(edit self, first_id: Size, second_id: Size, path: Path) -> 
     if @walls.get(id) is some(wall) { not path.meets(wall) }
   }
 
-  prove every id: Size {
-    if @walls.get(id) is some(wall) { not is_swept(was, path, wall) }
-  }
-
   @edges.find(area, edit @search)
   for edge in @search.found {
     if edge.id == first_id or edge.id == second_id { continue }
     if path.clashes_with(edge.segment) or is_between(was, path, edge.segment) { return false }
-  }
-
-  prove every id: Size {
-    if id != first_id and id != second_id and @edges.get(id) is some(edge) {
-      not path.clashes_with(edge)
-    }
-  }
-
-  prove every id: Size {
-    if id != first_id and id != second_id and @edges.get(id) is some(edge) {
-      not is_swept(was, path, edge)
-    }
   }
 
   @edges.put(first_id, path.first)

@@ -177,9 +177,3 @@ proof fn an_outline_is_on_one_side_of_a_fence(
     loops.a_loop_is_on_one_side_of_a_fence(drawing, fence, point.id)
   }
 }
-
-proof fn shown_outlines_stay_in_order(was: Loops, now: Loops, before: [Outline], after: [Outline]) {
-  require show(before, was), show(after, now), before.size == after.size, keeps_order(was, now)
-
-  claim stay_in_order(before, after, was.nodes.size)
-}

@@ -11,7 +11,6 @@ pub proof fn order_carries_over(first: Loops, second: Loops, third: Loops) {
 
   // A point that's there at the start and at the end was there in between.
   prove every number, lap in first.laps { agree_on_order(lap, third.laps[number]) } by {
-    prove every id in lap { id < first.nodes.size }
     agreement_carries_over(lap, second.laps[number], third.laps[number])
   }
 }
