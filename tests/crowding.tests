@@ -1,0 +1,50 @@
+// How lines that are too close push each other, whether they're drawn finely or by their corners.
+
+import ../growfold { Growth, Settings, Spot }
+import ../core/figures { circle, distance }
+import ../core/plain { spots, square }
+
+const usual = Settings { spacing: 110, seed: 1 }
+
+fn planted(starts: [List<Spot>], settings: Settings = usual) -> Growth {
+  var growth = Growth(settings)
+  for start in starts { _ = growth.add_loop(start) }
+  growth
+}
+
+// Runs some ticks at a rate of zero, and returns how far the point that moved most has got.
+fn drift(edit growth: Growth, ticks: Int) -> F64 {
+  was = Map.of(
+    growth.outlines().flat_map(outline => outline.points),
+    point => (point.id, point.spot),
+  )
+  for _ in 0..ticks { growth.tick(_ => 0.0) }
+
+  var furthest = 0.0
+  for point in growth.outlines().flat_map(outline => outline.points) {
+    start = was.get(point.id) else panic("no point is born at a rate of zero")
+    furthest = max(furthest, distance(start, point.spot))
+  }
+
+  furthest
+}
+
+test "a thin letter stays where it was drawn at a rate of zero" {
+  letter_l = spots([(0, 0), (60, 0), (60, 660), (480, 660), (480, 720), (0, 720)])
+  var growth = planted([letter_l])
+  expect drift(edit growth, 2000) < 110.0
+}
+
+test "a letter with a hole stays where it was drawn at a rate of zero" {
+  var growth = planted([square(0, 0, 720), spots([(60, 60), (660, 360), (60, 660)])])
+  expect drift(edit growth, 2000) < 110.0
+}
+
+test "a coral pushes away a square that's drawn by its corners" {
+  var growth = planted([square(-4400, -2000, 4000), circle(20, 200.0)])
+  for _ in 0..250 {
+    growth.tick(spot => if spot.x > -300 and spot.y.abs() < 1000 { 1.5 } else { 0.0 })
+  }
+
+  expect growth.outlines()[0].points[1].spot.x < -510
+}
