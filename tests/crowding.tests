@@ -1,7 +1,8 @@
 // How lines that are too close push each other, whether they're drawn finely or by their corners.
 
+import random
 import ../growfold { Growth, Settings, Spot }
-import ../core/figures { circle, distance }
+import ../core/figures { Grain, circle, distance, traced }
 import ../core/plain { spots, square }
 
 const usual = Settings { spacing: 110, seed: 1 }
@@ -47,4 +48,39 @@ test "a coral pushes away a square that's drawn by its corners" {
   }
 
   expect growth.outlines()[0].points[1].spot.x < -510
+}
+
+// Up to three loops within a few spacings of each other, which may be thin or lie in one another.
+// Most are drawn by their corners, so that a corner faces the middle of a long side.
+fn cramped(spacing: i32, seed: u64) -> Growth {
+  var rng = random.new(seed), growth = Growth(Settings { spacing, seed })
+  unit = max(1, rng.between(spacing / 3, spacing))
+  count = rng.between(1, 3)
+  for _ in 0..30 {
+    corners = List.filled_by(rng.between(3, 7), _ => Spot {
+      x: i32(unit * rng.below(8)),
+      y: i32(unit * rng.below(8)),
+    })
+
+    start = if rng.chance(0.2) {
+      traced(corners, () => F64(spacing) * (0.5 + rng.float()))
+    } else {
+      corners
+    }
+
+    number = growth.add_loop(start) catch _ { continue }
+    if number + 1 == count { break }
+  }
+
+  growth
+}
+
+// Making room takes a move of up to about two spacings.
+test "loops that aren't growing make room for each other, and go no further" (
+  grain: Grain,
+  seed: u64,
+) {
+  set_time_limit(120s)
+  var growth = cramped(grain.spacing, seed)
+  expect drift(edit growth, 1000) <= 3.0 * F64(grain.spacing)
 }
