@@ -27,6 +27,8 @@
 9. A line with room grows no faster than my rate says, however many points I drew it with. At a rate
    of r, that's r% a tick, compounded, with 5% on top of the total.
 10. Where just part of a loop grows, the rest doesn't lengthen or fold of its own accord.
+11. A loop doesn't travel by itself. Cramped loops that I never ask to grow make room for each
+    other, and stay near where I drew them.
 
 A loop has room if it's at least five spacings across, and no boundary, other loop or other part of
 itself is within two spacings of it. The line running on from a point, straight or round a corner,

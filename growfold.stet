@@ -7,7 +7,7 @@ import ./core/body { Body }
 import ./core/forces { Scale }
 import ./core/geometry { Segment, share_just_their_joint, share_nothing, surrounds }
 import ./core/loops { Loops, agree_on_order, is_fence, keeps_order, keeps_sides }
-import ./core/segment_index { Search, SegmentIndex }
+import ./core/segment_index { SegmentIndex }
 import ./core/sheet
 import ./core/vector { Vector }
 
@@ -220,11 +220,7 @@ fn Growth.move_all(edit self, ids: [Size]) {
   claim @follows(old self) and @keeps_the_points_of(old self)
 
   // All the forces are found before anything moves, or points would drift along their loops.
-  var search = Search.new()
-  for loop_number in 0..@loops.starts.size {
-    forces.accelerate(@loops, loop_number, @scale, edit @bodies, edit search)
-  }
-
+  forces.accelerate(@loops, ids, @scale, edit @bodies)
   for id in ids { @advance(id) }
 }
 

@@ -12,10 +12,17 @@ const growth_to_forget = 0.1
 // How hard a point is shaken while it forgets, as a share of its edge's length.
 const wobble = 0.2
 
+// A point is heavier if its load is more than this. With much more, a long edge shakes.
+const most_load = 0.5
+
 pub data Body {
   // The point is drawn at the nearest spot. Keeping the fraction lets slow movement add up.
   position: Vector,
   velocity: Vector = Vector {},
+  // The sum of the forces that have been found so far in this tick.
+  force: Vector = Vector {},
+  // The total firmness of the pushes that it has recoiled from in this tick.
+  load: F64 = 0.0,
   // The length that the edge from this point would have if nothing pushed or pulled it.
   rest_length: F64,
   // Whether the edge grew in the last tick.
@@ -30,6 +37,21 @@ pub data Body {
   memory: F64 = 1.0,
   // Its position in its loop's latest Lap.
   place: Size = 0,
+}
+
+pub fn Body.feel(edit self, force: Vector) { @force = @force.plus(force) }
+
+// Feels the opposite of a push that one of its edges gives to a point that's too close.
+pub fn Body.recoil(edit self, overlap: Vector, firmness: F64) {
+  @feel(overlap.times(-firmness))
+  @load += firmness
+}
+
+// Uses up this tick's forces. The end of a long edge may recoil from hundreds of pushes, and would
+// overshoot and shake if it weren't heavier for them.
+pub fn Body.take_acceleration(edit self) -> Vector {
+  mass = max(1.0, replace(edit @load, 0.0) / most_load)
+  replace(edit @force, Vector {}).times(1.0 / mass)
 }
 
 // Gives the edge a tick of growth. Crowding slows growth and then stops it, so a full boundary

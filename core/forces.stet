@@ -1,5 +1,7 @@
 // Works out where each point would like to go. An outline acts like a springy wire that dislikes
 // being close to other lines, so it has to fold as it gets longer.
+//
+// Every force between outlines has an equal and opposite one, or a loop could push itself along.
 
 import ./body { Body }
 import ./geometry { Bounds, Segment, Spot }
@@ -13,6 +15,9 @@ const springiness = 0.4
 const stiffness = 0.16
 const repulsion = 0.15
 const momentum = 0.6
+
+// A wall doesn't give way, so it has to push harder to keep lines off it.
+const wall_repulsion = 0.18
 
 // The lengths that set the size of the folds, in grid units.
 pub data Scale {
@@ -45,8 +50,22 @@ pub fn Scale.new(spacing: F64) -> Scale {
   }
 }
 
-// Sets the velocity and the crowding of each point of a loop.
-pub fn accelerate(
+// Sets the velocity and the crowding of each point. `ids` are those of every loop.
+pub fn accelerate(loops: Loops, ids: [Size], scale: Scale, edit bodies: [Body]) {
+  var search = Search.new()
+  for loop_number in 0..loops.starts.size {
+    add_forces(loops, loop_number, scale, edit bodies, edit search)
+  }
+
+  for id in ids {
+    edit body = bodies[id]
+    velocity = body.velocity.times(momentum).plus(body.take_acceleration())
+    body.velocity = velocity.times(min(1.0, scale.longest_step / velocity.length()))
+  }
+}
+
+// Adds the forces along a loop's wire, and those between its points and the lines around them.
+fn add_forces(
   loops: Loops,
   loop_number: Size,
   scale: Scale,
@@ -56,20 +75,12 @@ pub fn accelerate(
   ids = loops.walk(loop_number)
   lap = Lap.measure(ids, edit bodies)
   moments = ids.map(id => bending_moment(loops, bodies, id, scale))
-  pulls = List.filled_by(ids.size, at => {
-    next = (at + 1) % ids.size
-    edge_pull(bodies[ids[at]], bodies[ids[next]], moments[at] - moments[next])
-  })
-
   for at, id in ids {
-    wire_force = pulls[at].minus(pulls[(at + ids.size - 1) % ids.size])
-    crowd = feel_crowd(loops, bodies, lap, id, scale, edit search)
-    force = wire_force.plus(crowd.push.times(repulsion))
-
-    edit body = bodies[id]
-    velocity = body.velocity.times(momentum).plus(force)
-    body.velocity = velocity.times(min(1.0, scale.longest_step / velocity.length()))
-    body.crowding = crowd.pressure / scale.reach
+    next = (at + 1) % ids.size
+    pull = edge_pull(bodies[id], bodies[ids[next]], moments[at] - moments[next])
+    bodies[id].feel(pull)
+    bodies[ids[next]].feel(pull.times(-1.0))
+    meet_crowd(loops, edit bodies, lap, id, scale, edit search)
   }
 }
 
@@ -99,50 +110,56 @@ fn edge_pull(from: Body, to: Body, moment: F64) -> Vector {
   spring.plus(direction.perpendicular().times(moment / length))
 }
 
-// What a point feels from the lines around it.
-data Crowd { push: Vector = Vector {}, pressure: F64 = 0.0 }
-
-// Adds up all the lines within reach of a point, apart from its own two edges.
-fn feel_crowd(
+// Pushes a point and the lines within its reach apart, and sets its crowding. That leaves out its
+// own two edges.
+fn meet_crowd(
   loops: Loops,
-  bodies: [Body],
+  edit bodies: [Body],
   lap: Lap,
   id: Size,
   scale: Scale,
   edit search: Search,
-) -> Crowd {
+) {
   node = loops.nodes[id]
   area = around(node.spot, scale.reach)
   here = Vector.at(node.spot)
   ahead = bodies[node.next].position.minus(bodies[id].position)
   heading = ahead.times(1.0 / ahead.length())
-  var crowd = Crowd {}
+
+  // Only a push from the side is pressure, or a line would feel crowded by its own next few edges.
+  var pressure = 0.0
   loops.sheet.edges.find(area, edit search)
   for edge in search.found {
     if edge.id == id or edge.id == node.previous { continue }
     near = approach(edge.segment, here, scale) else continue
-    wanted_gap = if loops.nodes[edge.id].loop_number == node.loop_number {
+    other = loops.nodes[edge.id]
+    wanted_gap = if other.loop_number == node.loop_number {
       lap.wanted_gap(bodies[id], bodies[edge.id], near.fraction, near.gap, scale.reach)
     } else {
       scale.reach
     }
 
-    crowd.add(near.push(wanted_gap, scale), heading)
+    if near.gap >= wanted_gap { continue }
+    (overlap, weight) = (near.overlap(wanted_gap), near.weight(scale))
+    pressure += weight * overlap.cross(heading).abs()
+
+    // Two finely drawn lines meet twice, once from each side, so each time counts for half. A long
+    // edge has no points nearby to meet this line with, so it counts in full.
+    firmness = repulsion * weight * (near.segment_length / scale.reach).clamp(0.5, 1.0)
+    bodies[id].feel(overlap.times(firmness))
+    bodies[edge.id].recoil(overlap, firmness * (1.0 - near.fraction))
+    bodies[other.next].recoil(overlap, firmness * near.fraction)
   }
 
   loops.sheet.walls.find(area, edit search)
   for wall in search.found {
     near = approach(wall.segment, here, scale) else continue
-    crowd.add(near.push(scale.reach, scale), heading)
+    (overlap, weight) = (near.overlap(scale.reach), near.weight(scale))
+    pressure += weight * overlap.cross(heading).abs()
+    bodies[id].feel(overlap.times(wall_repulsion * weight))
   }
 
-  crowd
-}
-
-// Only a push from the side is pressure, or a line would feel crowded by its own next few edges.
-fn Crowd.add(edit self, push: Vector, heading: Vector) {
-  @push = @push.plus(push)
-  @pressure += push.cross(heading).abs()
+  bodies[id].crowding = pressure / scale.reach
 }
 
 // The part of the grid that's within reach of a spot.
@@ -176,8 +193,10 @@ fn approach(segment: Segment, here: Vector, scale: Scale) -> Approach? {
   Approach { fraction, away, gap, segment_length: along.length() }
 }
 
-fn Approach.push(self, wanted_gap: F64, scale: Scale) -> Vector {
-  // Short segments count for less, so that a line pushes as hard however finely it's divided.
-  weight = min(@segment_length, scale.longest_edge)
-  @away.times(weight * max(0.0, wanted_gap - @gap) / (@gap * scale.reach))
+// The move that would take the point out to the wanted gap.
+fn Approach.overlap(self, wanted_gap: F64) -> Vector { @away.times((wanted_gap - @gap) / @gap) }
+
+// Short segments count for less, so that a line doesn't push harder for being more finely divided.
+fn Approach.weight(self, scale: Scale) -> F64 {
+  min(@segment_length, scale.longest_edge) / scale.reach
 }

@@ -50,6 +50,27 @@ test "a coral pushes away a square that's drawn by its corners" {
   expect growth.outlines()[0].points[1].spot.x < -510
 }
 
+// The square's top is pressed by all the points of a bar that's wedged against it.
+test "a long edge doesn't shake when hundreds of points push it" {
+  bar = traced(spots([(20, -400), (3980, -400), (3980, -40), (20, -40)]), () => 15.0)
+  var growth = planted([square(0, 0, 4000), bar])
+  for y in [i32(-420), 4020] { growth.add_boundary(spots([(-1000, y), (5000, y)]), false) }
+  for _ in 0..200 { growth.tick(_ => 0.0) }
+  for _ in 0..10 { expect drift(edit growth, 1) < 3.0 }
+}
+
+test "a full pen's lines keep a quarter of the spacing from its walls" {
+  set_time_limit(120s)
+  pen = square(-550, -550, 1100)
+  var growth = planted([circle(20, 200.0)], Settings { ..usual, seed: each(u64(1), 2) })
+  growth.add_boundary(pen, true)
+  for _ in 0..800 { growth.tick(_ => 3.0) }
+
+  points = growth.outlines()[0].points
+  expect points.size > 200
+  expect points.all(point => max(point.spot.x.abs(), point.spot.y.abs()) < 550 - 110 / 4)
+}
+
 // Up to three loops within a few spacings of each other, which may be thin or lie in one another.
 // Most are drawn by their corners, so that a corner faces the middle of a long side.
 fn cramped(spacing: i32, seed: u64) -> Growth {
