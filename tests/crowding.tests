@@ -2,7 +2,7 @@
 
 import random
 import ../growfold { Growth, Settings, Spot }
-import ../core/figures { Grain, circle, distance, traced }
+import ../core/figures { Grain, circle, distance, furthest_from, traced }
 import ../core/plain { spots, square }
 
 const usual = Settings { spacing: 110, seed: 1 }
@@ -48,6 +48,15 @@ test "a coral pushes away a square that's drawn by its corners" {
   }
 
   expect growth.outlines()[0].points[1].spot.x < -510
+}
+
+test "a boundary's corner pushes away the long side that it points at" {
+  var growth = planted([square(0, 0, 2000)])
+  growth.add_boundary(spots([(1000, -5), (700, -600), (1300, -600)]), true)
+  for _ in 0..500 { growth.tick(_ => 0.0) }
+
+  polygon = growth.outlines()[0].points.map(point => point.spot)
+  expect furthest_from(polygon, spots([(1000, -5)])) > 100.0
 }
 
 // The square's top is pressed by all the points of a bar that's wedged against it.
