@@ -114,3 +114,36 @@ test "loops that aren't growing make room for each other, and go no further" (
   var growth = cramped(grain.spacing, seed)
   expect drift(edit growth, 1000) <= 3.0 * F64(grain.spacing)
 }
+
+type Crowder = boundary | open_boundary | other_loop
+
+// A spike points at one side of a square, from inside or outside. The square is drawn with anything
+// from a point every quarter of a spacing to just its corners.
+test "whatever crowds a still loop ends up clear of it, however the loop is drawn" (
+  grain: Grain,
+  crowder: Crowder,
+  is_inside: Bool,
+  seed: u64,
+) {
+  set_time_limit(120s)
+  var rng = random.new(seed)
+  spacing = grain.spacing
+  step = F64(spacing) * 2.0.pow(-2.0 + 7.0 * rng.float())
+  var growth = planted([traced(square(0, 0, 8 * spacing), () => step)], Settings { spacing, seed })
+
+  away: i32 = if is_inside { 1 } else { -1 }
+  (x, y) = (i32(rng.between(2 * spacing, 6 * spacing)), i32(rng.between(1, spacing / 2)))
+  base = away * (y + 3 * spacing)
+  spike = spots([(x, away * y), (x - spacing, base), (x + spacing, base)])
+  match crowder {
+    :boundary => growth.add_boundary(spike, true)
+    :open_boundary =>
+      growth.add_boundary(if rng.chance(0.5) { spike } else { spike.reversed() }, false)
+    :other_loop => _ = growth.add_loop(spike)
+  }
+
+  for _ in 0..200 { growth.tick(_ => 0.0) }
+  polygons = growth.outlines().map(outline => outline.points.map(point => point.spot))
+  tip = (polygons.get(1) else spike)[0]
+  expect furthest_from(polygons[0], [tip]) > 0.7 * F64(spacing)
+}
