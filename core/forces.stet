@@ -50,6 +50,10 @@ pub fn Scale.new(spacing: F64) -> Scale {
   }
 }
 
+// How much a segment of this length counts for in a push. A short one counts for less, so that a
+// line doesn't push many times harder for being finely divided.
+fn Scale.weight(self, length: F64) -> F64 { min(length, @longest_edge) / @reach }
+
 // Sets the velocity and the crowding of each point. `ids` are those of every loop.
 pub fn accelerate(loops: Loops, ids: [Size], scale: Scale, edit bodies: [Body]) {
   var search = Search.new()
@@ -81,6 +85,7 @@ fn add_forces(
     bodies[id].feel(pull)
     bodies[ids[next]].feel(pull.times(-1.0))
     meet_crowd(loops, edit bodies, lap, id, scale, edit search)
+    meet_wall_ends(loops, edit bodies, id, scale, edit search)
   }
 }
 
@@ -140,7 +145,7 @@ fn meet_crowd(
     }
 
     if near.gap >= wanted_gap { continue }
-    (overlap, weight) = (near.overlap(wanted_gap), near.weight(scale))
+    (overlap, weight) = (near.overlap(wanted_gap), scale.weight(near.segment_length))
     pressure += weight * overlap.cross(heading).abs()
 
     // Two finely drawn lines meet twice, once from each side, so each time counts for half. A long
@@ -154,13 +159,35 @@ fn meet_crowd(
   loops.sheet.walls.find(area, edit search)
   for wall in search.found {
     near = approach(wall.segment, here, scale) else continue
-    (overlap, weight) = (near.overlap(scale.reach), near.weight(scale))
+    (overlap, weight) = (near.overlap(scale.reach), scale.weight(near.segment_length))
     pressure += weight * overlap.cross(heading).abs()
     bodies[id].feel(overlap.times(wall_repulsion * weight))
   }
 
   bodies[id].crowding = pressure / scale.reach
 }
+
+// Pushes the edge after a point away from the ends of the walls within its reach. Only a long edge
+// needs that, since a short one's own points feel any wall that's close to it.
+fn meet_wall_ends(loops: Loops, edit bodies: [Body], id: Size, scale: Scale, edit search: Search) {
+  node = loops.nodes[id]
+  edge = Segment { from: node.spot, to: loops.nodes[node.next].spot }
+  if length_of(edge) <= scale.reach { return }
+
+  area = around(edge.from, scale.reach).union(around(edge.to, scale.reach))
+  loops.sheet.walls.find(area, edit search)
+  for wall in search.found {
+    firmness = wall_repulsion * scale.weight(length_of(wall.segment)) / 2.0
+    for end in [wall.segment.from, wall.segment.to] {
+      near = approach(edge, Vector.at(end), scale) else continue
+      overlap = near.overlap(scale.reach)
+      bodies[id].recoil(overlap, firmness * (1.0 - near.fraction))
+      bodies[node.next].recoil(overlap, firmness * near.fraction)
+    }
+  }
+}
+
+fn length_of(segment: Segment) -> F64 { Vector.at(segment.from).distance_to(Vector.at(segment.to)) }
 
 // The part of the grid that's within reach of a spot.
 fn around(spot: Spot, reach: F64) -> Bounds {
@@ -195,8 +222,3 @@ fn approach(segment: Segment, here: Vector, scale: Scale) -> Approach? {
 
 // The move that would take the point out to the wanted gap.
 fn Approach.overlap(self, wanted_gap: F64) -> Vector { @away.times((wanted_gap - @gap) / @gap) }
-
-// Short segments count for less, so that a line doesn't push harder for being more finely divided.
-fn Approach.weight(self, scale: Scale) -> F64 {
-  min(@segment_length, scale.longest_edge) / scale.reach
-}
