@@ -17,5 +17,10 @@ if cmp -s dist/first.svg dist/other.svg; then echo "the seed made no difference"
 test "$(grep -c '<polygon' dist/first.svg)" = 3  # One ring of three loops.
 test "$(tail -n 1 dist/first.svg)" = "</svg>"
 
+# A drawing that can't be written is a failure, whether it's short enough to be buffered or not.
+for ticks in 0 200; do
+  if dist/coral $ticks >&- 2>/dev/null; then echo "a lost drawing went unnoticed"; exit 1; fi
+done
+
 compile test_growfold
 dist/test_growfold
