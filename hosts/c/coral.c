@@ -133,5 +133,10 @@ int main(int argc, char **argv) {
     fputs("coral: the starting shapes touch each other\n", stderr);
   }
   growfold_drop_Growth(growth);
+
+  if (fflush(stdout) != 0 || ferror(stdout)) {
+    fputs("coral: the drawing couldn't be written\n", stderr);
+    return 1;
+  }
   return is_planted ? 0 : 1;
 }
