@@ -90,6 +90,9 @@ pub type Growth {
       and (old @ancestries).is_prefix_of(@ancestries)
       and (old @ring_wall_counts).is_prefix_of(@ring_wall_counts)
   }
+  // Rings come as often as the settings said, and only a tick moves the clock or keeps one.
+  claim every method { @ticks_per_ring == old @ticks_per_ring }
+  claim every pub method except [tick] { @ticks == old @ticks and @kept_rings == old @kept_rings }
   claim every method { keeps_order(old @loops, @loops) }
   claim every method { keeps_sides(old @loops, @loops) }
   // A boundary, once it's added, stays where it is.
@@ -100,6 +103,12 @@ pub type Growth {
   }
 
 export fn Growth.new(settings: Settings) -> Growth fails BadSettings {
+  claim if succeeds {
+    result.ticks_per_ring == settings.ticks_per_ring
+      and result.tick_count() == 0
+      and result.kept_rings.is_empty()
+  }
+
   if settings.spacing < min_spacing { fail :spacing_too_small }
   Growth {
     scale: Scale(F64(settings.spacing)),
@@ -398,7 +407,9 @@ spec fn Growth.is_shown_by(self, outlines: [Outline]) -> Bool {
 }
 
 spec fn Growth.has_ages_of(self, outline: Outline) -> Bool {
-  every point in outline.points { point.age == @ticks - @ancestries[point.id].born }
+  every point in outline.points {
+    @ancestry(point.id) is some(ancestry) and point.age == @tick_count() - ancestry.born
+  }
 }
 
 spec fn show(outlines: [Outline], loops: Loops) -> Bool {
