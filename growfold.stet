@@ -160,8 +160,9 @@ export fn Growth.add_boundary(edit self, spots: [Spot], is_closed: Bool) fails R
 }
 
 // Advances by one tick. `rate_at` is asked once for each edge, about a spot on it where a new point
-// could go. A rate of 1 lengthens that edge by up to 1%. Zero, less than zero and NaN mean that it
-// doesn't grow there. `rate_at` mustn't use this Growth.
+// could go. A rate of 1 gives that edge up to 1% more length, which it takes up in later ticks
+// while its rate is above zero. Zero, less than zero and NaN mean that it doesn't grow there.
+// `rate_at` mustn't use this Growth.
 export fn Growth.tick(edit self, rate_at: fn(Spot) -> F64) {
   // A point is only added at a spot whose rate was just found to be above zero.
   claim before Loops.insert_after(_, _, spot) {
