@@ -1,27 +1,7 @@
 # Notes
 
 ## Open questions
-- **Is the limit on growth counted from a loop's start?** It's taken so. A smooth line is squeezed
-  for some ticks before it buckles, and then catches up. Over those later ticks alone, it can gain
-  nearly 30% more than its rate. So can one whose rate is lowered, unless that's to zero. After a
-  spell at zero, any rate above zero releases all the growth that was withheld, however small it is.
-  So a circle that has had 10 ticks at a rate of 3 gains 27% more at a rate of 1e-9, and nothing at
-  zero. The alternative is to release it only as fast as the present rate allows.
-- **Should a grown coral keep its shape at a rate of zero?** It's taken that only a drawn shape does.
-  A coral keeps its length, but its folds relax, by about two spacings in 500 ticks. The alternative
-  is for a line to remember the shape in which it stopped.
-- **May a coral stretch a still loop that's around it?** It's taken to be a push, so it may. In 1,200
-  ticks at a rate of 1.5, a square of four points got 11% longer, and a finely drawn one became a
-  circle 2.7 times as long. The alternative is for a still line to hold its length, like a string.
-- **Should a tiny boundary keep lines at a distance?** A boundary pushes in proportion to its length,
-  up to half a spacing, so a dot doesn't push at all. Lines never touch it, but can pass less than a
-  grid unit away. The alternative is a least push for every boundary.
-- **When are two sides of a loop just a corner, and not another part?** It's taken to be when they
-  narrow steadily to a point, however sharp, or are less than 3¾ spacings apart along the line. The
-  sides of a deeper slot or of a neck push each other, unless they're under 5 grid units apart.
-- **When is a stretch that isn't growing folded, and not just pushed?** It's taken to be when its
-  turn changes by 45° or more, between points that are a spacing apart, while the rest of the loop
-  grows for 60 ticks at a rate of 1. Longer growth can push it further, to about 70° in 600 ticks.
+None.
 
 ## Rules that must always hold
 1. No outline crosses or touches itself, another outline or a boundary, on the integer grid.
@@ -36,20 +16,31 @@
    of ticks, its outline and its starting points stay within one spacing of each other's line, and
    it gets at most 5% longer.
 9. A line with room grows no faster than my rate says, however many points I drew it with. At a rate
-   of r, that's r% a tick, compounded, with 5% on top of the total.
+   of r, that's r% a tick, compounded from the loop's start, with 5% on top of the total.
 10. Where just part of a loop grows, the rest doesn't lengthen or fold of its own accord.
 11. A loop doesn't travel by itself. If I never ask it to grow, it only moves to get clear of a
-    line that crowds it, and that includes another part of itself.
+    line that crowds it, and that includes another part of itself. The exception is a slow creep
+    in a few cramped shapes, whose limit README.md gives.
+12. No stroke of a plot crosses or touches itself or another, on the integer grid, except that a
+    whole outline ends where it began.
+13. Asking for a plot changes nothing, and the same drawing and choices give the same plot.
 
 A loop has room if it's at least five spacings across, and no boundary, other loop or other part of
 itself is within two spacings of it. The line running on from a point, straight or round a corner,
-isn't another part.
+isn't another part. Two sides are a corner if they narrow steadily to a point, however sharp, or are
+less than 3¾ spacings apart along the line. The sides of a deeper slot or of a neck push each other,
+unless they're under 5 grid units apart.
+
+A stretch that isn't growing has folded, and not just been pushed, if its turn changes by 45° or
+more, between points that are a spacing apart, while the rest of the loop grows for 60 ticks at a
+rate of 1. Longer growth can push it further.
 
 ## Other rules
 - Touching counts as crossing, so lines don't even share a point.
 - A line forgets the shape that it was drawn with as it grows, and has lost it once it has been asked
   to grow by 10%.
-- Growth that an edge hasn't taken up when its rate drops to zero is kept until it grows again.
+- Growth that an edge hasn't taken up when its rate drops to zero is kept until it grows again, and
+  any rate above zero then releases all of it.
 - Of two neighbors that are too close, the younger is removed. For a starting point that's under an
   eighth of the spacing, or under 2 grid units, which thins a finely drawn loop on its first tick.
   For any other point it's under a sixteenth.
@@ -61,3 +52,22 @@ isn't another part.
   that would cross something, or leave the grid, is dropped, and the point stays where it is.
 - A loop may lie inside another, and on either side of a boundary.
 - Rings and ancestries are kept for as long as the Growth is.
+
+### Plots
+- The layers are the kept rings, even empty ones, and the present outlines, which replace a ring of
+  the present tick. They count from 0 at the front, and layer k is moved by k times the shift.
+- A layer covers each spot that an odd number of its outlines surround, and whatever is closer than
+  the gap to any of them, drawn or not. That hides the lines of every layer behind it, but not its
+  own. Boundaries aren't drawn, and hide nothing.
+- Each unbroken visible stretch is one stroke, even if it passes its outline's first point. It has
+  the moved outline's own points, in order or reversed, between two cut ends. An outline that's drawn
+  whole is in order, and starts and ends at its first point.
+- A cut end is within one unit of its edge. No part of a stroke is hidden, and whatever is three or
+  more units clear of being hidden is drawn. But where a cut edge would touch another line of its
+  own layer, as much of that edge as needed may be left out.
+- A stroke that's shorter than the shortest stroke is left out, and so is a single spot.
+- With n layers and p pens, layer k gets pen k × p / n, rounded down.
+- Strokes come pen by pen, lowest first. The pen begins at (0, 0), and stays where it is when it's
+  changed. Next is that pen's remaining stroke with an end nearest to the pen, reversed if need be.
+- A plot is refused for a gap or a number of pens below 1, a negative shortest stroke, or a shift
+  that would move any layer's point off the grid.
