@@ -9,10 +9,16 @@ import ./core/geometry { Segment, share_just_their_joint, share_nothing, surroun
 import ./core/loops { Loops, agree_on_order, is_fence, keeps_order, keeps_sides }
 import ./core/segment_index { SegmentIndex }
 import ./core/sheet
+import ./core/stack { Cutout }
+import ./core/strokes
 import ./core/vector { Vector }
 
 pub type Spot = geometry.Spot
 pub type Refusal = sheet.Refusal
+pub type Front = stack.Front
+pub type PlotSettings = stack.PlotSettings
+pub type BadPlot = stack.BadPlot
+pub type Stroke = strokes.Stroke
 
 // With less room than this, the grid is too coarse for an edge to split.
 export const min_spacing = 4
@@ -364,6 +370,22 @@ export fn Growth.rings(self) -> [Ring] {
   }
 
   @kept_rings
+}
+
+// Returns the rings and the present outlines as a stack of layers, in strokes that are ready for the
+// pen. The present outlines replace a ring of the present tick.
+export fn Growth.plot(self, settings: PlotSettings) -> List<Stroke> fails BadPlot uses nothing {
+  var cutouts = List<Cutout>()
+  for ring in @kept_rings {
+    if ring.tick != @ticks { cutouts.push(cutout_of(ring.tick, ring.outlines)) }
+  }
+
+  cutouts.push(cutout_of(@ticks, @outlines()))
+  stack.plot(cutouts, settings)
+}
+
+fn cutout_of(tick: Size, outlines: [Outline]) -> Cutout {
+  Cutout { tick, polygons: outlines.map(outline => outline.points.map(point => point.spot)) }
 }
 
 // Returns where a point came from, even if it has since been removed, or none if no point has ever

@@ -1,0 +1,61 @@
+// Plots the outlines of several ticks as a stack of paper cutouts.
+
+import ./geometry { Spot }
+import ./strokes { Stroke }
+
+// Which layer is in front of all the others.
+pub type Front = newest | oldest
+
+pub data PlotSettings {
+  front: Front = :newest,
+  // Layers count from 0 at the front, and layer k is moved by k times this shift.
+  shift_x: Int = 0,
+  shift_y: Int = 0,
+  // A line is hidden where it's closer than this to an outline in front. It has to be at least 1.
+  gap: Int,
+  // Shorter strokes are left out. It can't be negative.
+  shortest_stroke: Int = 0,
+  // The layers are shared out among this many pens, from the front. It has to be at least 1.
+  pens: Int = 1,
+}
+
+pub type BadPlot = gap_too_small | too_few_pens | negative_shortest_stroke | shift_leaves_grid
+
+// The closed lines of one tick.
+pub data Cutout { tick: Size, polygons: List<List<Spot>> }
+
+// The cutouts are given oldest first.
+pub fn plot(take cutouts: List<Cutout>, settings: PlotSettings) -> List<Stroke> fails BadPlot {
+  if settings.gap < 1 { fail :gap_too_small }
+  if settings.pens < 1 { fail :too_few_pens }
+  if settings.shortest_stroke < 0 { fail :negative_shortest_stroke }
+
+  if settings.front is :newest { cutouts.reverse() }
+  for depth in 0..cutouts.size { cutouts[depth].shift(depth, settings) }
+
+  var drawn = List<Stroke>()
+  for depth, cutout in cutouts {
+    pen = pen_for(depth, cutouts.size, settings.pens)
+    for loop_number, polygon in cutout.polygons {
+      drawn.push(Stroke { spots: polygon + [polygon[0]], pen, tick: cutout.tick, loop_number })
+    }
+  }
+
+  drawn
+}
+
+fn Cutout.shift(edit self, depth: Size, settings: PlotSettings) fails BadPlot {
+  (dx, dy) = (i128(depth) * settings.shift_x, i128(depth) * settings.shift_y)
+  for edit polygon in @polygons {
+    for edit spot in polygon {
+      spot.x = i32.of(dx + spot.x) else fail :shift_leaves_grid
+      spot.y = i32.of(dy + spot.y) else fail :shift_leaves_grid
+    }
+  }
+}
+
+fn pen_for(depth: Size, layer_count: Size, pens: Int) -> Int {
+  require depth < layer_count, pens >= 1
+
+  Int(i128(depth) * pens / layer_count)
+}
