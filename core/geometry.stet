@@ -11,6 +11,13 @@ pub data Segment { from: Spot, to: Spot }
 // An upright rectangle that includes its border.
 pub data Bounds { min_x: i32, min_y: i32, max_x: i32, max_y: i32 }
 
+pub fn Spot.squared_distance_to(self, other: Spot) -> i128 {
+  (dx, dy) = (i128(Int(other.x) - @x), i128(Int(other.y) - @y))
+  dx * dx + dy * dy
+}
+
+pub fn Segment.dot(spot: Spot) -> Segment { Segment { from: spot, to: spot } }
+
 pub fn Segment.bounds(self) -> Bounds {
   Bounds {
     min_x: min(@from.x, @to.x),
@@ -41,6 +48,18 @@ pub fn Bounds.union(self, other: Bounds) -> Bounds {
     min_y: min(@min_y, other.min_y),
     max_x: max(@max_x, other.max_x),
     max_y: max(@max_y, other.max_y),
+  }
+}
+
+// Adds a margin on every side, as far as the grid goes.
+pub fn Bounds.widened(self, margin: Int) -> Bounds {
+  require margin >= 0
+
+  Bounds {
+    min_x: i32(max(i128(@min_x) - margin, i32.min_value())),
+    min_y: i32(max(i128(@min_y) - margin, i32.min_value())),
+    max_x: i32(min(i128(@max_x) + margin, i32.max_value())),
+    max_y: i32(min(i128(@max_y) + margin, i32.max_value())),
   }
 }
 

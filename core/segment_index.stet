@@ -55,6 +55,21 @@ pub fn SegmentIndex.new() -> SegmentIndex {
   SegmentIndex {}
 }
 
+// Each segment's id is its position. This is quicker than a `put` for each, as it only packs once.
+pub fn SegmentIndex.of(segments: [Segment]) -> SegmentIndex {
+  claim every id: Size { result.get(id) == segments.get(id) }
+
+  var index = SegmentIndex.new()
+  for at, segment in segments {
+    invariant every id: Size { index.get(id) == segments[..at].get(id) }
+
+    index.store(at, segment)
+  }
+
+  index.repack()
+  index
+}
+
 pub fn SegmentIndex.get(self, id: Size) -> Segment? {
   place = try try @places.get(id)
   @entries[place]?.segment

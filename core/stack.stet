@@ -1,6 +1,7 @@
 // Plots the outlines of several ticks as a stack of paper cutouts.
 
 import ./geometry { Spot }
+import ./route
 import ./strokes { Stroke }
 
 // Which layer is in front of all the others.
@@ -41,7 +42,7 @@ pub fn plot(take cutouts: List<Cutout>, settings: PlotSettings) -> List<Stroke> 
     }
   }
 
-  drawn
+  route.nearest_first(drawn)
 }
 
 fn Cutout.shift(edit self, depth: Size, settings: PlotSettings) fails BadPlot {

@@ -13,3 +13,6 @@ pub data Stroke {
   // Its loop's position among that layer's outlines.
   loop_number: Size,
 }
+
+internal fn Stroke.start(self) -> Spot { @spots[0] }
+internal fn Stroke.end(self) -> Spot { @spots[@spots.size - 1] }

@@ -68,3 +68,9 @@ test "a shift is refused just when it moves a point off the grid" {
   expect still([the_square], 1).plot(shifted(shift, shift)) succeeds
   expect still([], 5).plot(shifted(shift, shift)) succeeds
 }
+
+test "a pen starts with the stroke that's nearest to where the last pen stopped" {
+  growth = still([the_square, square(9000, 0, 2000)], 2)
+  expect growth.plot(shifted(-4000, 3000)).map(stroke => (stroke.pen, stroke.loop_number))
+    == [(0, 0), (0, 1), (1, 1), (1, 0)]
+}
