@@ -115,7 +115,11 @@ fn roomy_corners(spacing: F64, edit rng: random.Rng) -> List<Spot> {
 pub fn distance(a: Spot, b: Spot) -> F64 { (F64(a.x) - F64(b.x)).hypot(F64(a.y) - F64(b.y)) }
 
 pub fn distance_to_side(spot: Spot, side: Segment) -> F64 {
-  (x, y) = (F64(spot.x) - F64(side.from.x), F64(spot.y) - F64(side.from.y))
+  distance_to_side_from(F64(spot.x), F64(spot.y), side)
+}
+
+pub fn distance_to_side_from(place_x: F64, place_y: F64, side: Segment) -> F64 {
+  (x, y) = (place_x - F64(side.from.x), place_y - F64(side.from.y))
   (dx, dy) = (F64(side.to.x) - F64(side.from.x), F64(side.to.y) - F64(side.from.y))
   share = ((x * dx + y * dy) / (dx * dx + dy * dy)).clamp(0.0, 1.0)
   (x - share * dx).hypot(y - share * dy)

@@ -1,4 +1,4 @@
-// Exact geometry on the integer drawing grid. Nothing here rounds or overflows.
+// Exact geometry on the integer drawing grid. No answer here is rounded, and nothing overflows.
 
 part proofs/rays
 
@@ -77,6 +77,29 @@ fn Segment.is_to_one_side_of(self, line: Segment) -> Bool {
 // Whether two segments cross or touch.
 pub fn meet(a: Segment, b: Segment) -> Bool {
   a.bounds().overlaps(b.bounds()) and not a.is_to_one_side_of(b) and not b.is_to_one_side_of(a)
+}
+
+// Whether some point of one segment is less than `gap` from some point of the other.
+pub fn are_closer_than(a: Segment, b: Segment, gap: Int) -> Bool {
+  require gap >= 1
+
+  a.passes_closer_than(b.from, gap)
+    or a.passes_closer_than(b.to, gap)
+    or b.passes_closer_than(a.from, gap)
+    or b.passes_closer_than(a.to, gap)
+    or meet(a, b)
+}
+
+fn Segment.passes_closer_than(self, spot: Spot, gap: Int) -> Bool {
+  limit = i128(gap) * gap
+  (to_start, to_end) = (spot.squared_distance_to(@from), spot.squared_distance_to(@to))
+  squared_length = @from.squared_distance_to(@to)
+  is_beside = (to_start - to_end).abs() < squared_length
+  if not is_beside { return min(to_start, to_end) < limit }
+
+  // Rounding down changes no comparison with a whole number.
+  side = @side_of(spot)
+  (side.mul_div(side, squared_length, :floor) else panic("a squared distance fits")) < limit
 }
 
 // Whether `second`, which starts where `first` ends, runs back along it.

@@ -40,3 +40,31 @@ test "a miss by a hair is seen across the whole grid" {
   expect not meet(diagonal, segment(high - 1, high - 1, low, high))
   expect meet(diagonal, segment(high - 1, high - 2, low, high))
 }
+
+test "small segments are closer than a gap when the plain version says so" {
+  (segments, gap) = (small_segments(), each(1, 2, 3))
+  for a in segments.filter(a => a.from.x == 0) {
+    for b in segments {
+      expect are_closer_than(a, b, gap) == plain.come_closer_than(a, b, gap)
+    }
+  }
+}
+
+test "any segments become too close at the same gap as in the plain version" (
+  a: Segment,
+  b: Segment,
+) {
+  var low = 0, high = Int.max_value()
+  while high - low > 1 {
+    gap = low + (high - low) / 2
+    expect are_closer_than(a, b, gap) == plain.come_closer_than(a, b, gap)
+    if are_closer_than(a, b, gap) { high = gap } else { low = gap }
+  }
+}
+
+test "a spot that's just the gap from a slope isn't closer, however long that is" {
+  slope = segment(-2_000_000_000, -1_500_000_000, 2_000_000_000, 1_500_000_000)
+  spot = segment(-1_200_000_000, 1_600_000_000, -1_200_000_000, 1_600_000_000)
+  expect not are_closer_than(slope, spot, 2_000_000_000)
+  expect are_closer_than(slope, spot, 2_000_000_001)
+}

@@ -1,5 +1,6 @@
 // Slow, plain geometry for the tests. It calls none of the library's code.
 
+import big
 import ./geometry { Segment, Spot }
 
 data Step { x: i128, y: i128 }
@@ -34,6 +35,28 @@ pub fn share_a_point(a: Segment, b: Segment) -> Bool {
 // Whether two edges share more than the point where `first` ends and `second` starts.
 pub fn overlap_at_joint(first: Segment, second: Segment) -> Bool {
   lies_on(first.from, second) or lies_on(second.to, first)
+}
+
+// Whether the segments come closer than `gap`. They cross, or one's end is near the other.
+pub fn come_closer_than(a: Segment, b: Segment, gap: Int) -> Bool {
+  share_a_point(a, b)
+    or [a.from, a.to].any(spot => is_closer_than(spot, b, gap))
+    or [b.from, b.to].any(spot => is_closer_than(spot, a, gap))
+}
+
+// Finds the segment's nearest point, which is `part / whole` of the way along it.
+fn is_closer_than(spot: Spot, segment: Segment, gap: Int) -> Bool {
+  (along, out) = (step(segment.from, segment.to), step(segment.from, spot))
+  whole = max(1, along.x * along.x + along.y * along.y)
+  part = (along.x * out.x + along.y * out.y).clamp(0, whole)
+  squared(out.x * whole - along.x * part)
+      .add(squared(out.y * whole - along.y * part))
+      .compare(squared(whole).mul(squared(gap)))
+    < 0
+}
+
+fn squared(n: i128) -> big.Nat {
+  big.Nat.from_limbs([u64.wrap(n.abs()), u64(n.abs() >> 64)]).pow(2)
 }
 
 pub fn spots(pairs: [(i32, i32)]) -> List<Spot> { pairs.map(((x, y)) => Spot { x, y }) }
