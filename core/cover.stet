@@ -42,6 +42,21 @@ pub fn Cover.visible_parts(edit self, outline: [Segment]) -> List<Part> {
   parts
 }
 
+// The edges in front that are closer than the gap to some of a segment.
+pub fn Cover.edges_too_close_to(edit self, segment: Segment) -> List<Segment> {
+  area = segment.bounds().widened(@gap)
+  var close = List<Segment>()
+  for layer in @layers {
+    if not layer.bounds.overlaps(area) { continue }
+    layer.edges.find(area, edit @search)
+    for entry in @search.found {
+      if are_closer_than(segment, entry.segment, @gap) { close.push(entry.segment) }
+    }
+  }
+
+  close
+}
+
 fn Layer.parts_clear_of_edges(self, parts: [Part], gap: Int, edit search: Search) -> List<Part> {
   var clear = List<Part>()
   for part in parts {

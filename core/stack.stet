@@ -1,6 +1,8 @@
 // Plots the outlines of several ticks as a stack of paper cutouts.
 
-import ./geometry { Spot }
+import ./cover { Cover }
+import ./cuts
+import ./geometry { Segment, Spot }
 import ./route
 import ./strokes { Stroke }
 
@@ -34,15 +36,28 @@ pub fn plot(take cutouts: List<Cutout>, settings: PlotSettings) -> List<Stroke> 
   if settings.front is :newest { cutouts.reverse() }
   for depth in 0..cutouts.size { cutouts[depth].shift(depth, settings) }
 
-  var drawn = List<Stroke>()
+  var drawn = List<Stroke>(), in_front = Cover(settings.gap)
   for depth, cutout in cutouts {
     pen = pen_for(depth, cutouts.size, settings.pens)
-    for loop_number, polygon in cutout.polygons {
-      drawn.push(Stroke { spots: polygon + [polygon[0]], pen, tick: cutout.tick, loop_number })
+    outlines = cutout.polygons.map(polygon => edges_of(polygon))
+    for loop_number, outline in outlines {
+      pieces = in_front.visible_parts(outline).flat_map(part => cuts.fit(part, edit in_front))
+      for spots in strokes.join(pieces) {
+        drawn.push(Stroke { spots, pen, tick: cutout.tick, loop_number })
+      }
     }
+
+    in_front.add_layer(outlines.flat_map(outline => outline))
   }
 
   route.nearest_first(drawn)
+}
+
+fn edges_of(polygon: [Spot]) -> List<Segment> {
+  List.filled_by(polygon.size, at => Segment {
+    from: polygon[at],
+    to: polygon[(at + 1) % polygon.size],
+  })
 }
 
 fn Cutout.shift(edit self, depth: Size, settings: PlotSettings) fails BadPlot {

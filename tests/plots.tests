@@ -74,3 +74,68 @@ test "a pen starts with the stroke that's nearest to where the last pen stopped"
   expect growth.plot(shifted(-4000, 3000)).map(stroke => (stroke.pen, stroke.loop_number))
     == [(0, 0), (0, 1), (1, 1), (1, 0)]
 }
+
+fn line(pairs: [(i32, i32)], pen: Int, tick: Size, loop_number: Size = 0) -> Stroke {
+  Stroke { spots: spots(pairs), pen, tick, loop_number }
+}
+
+test "a line that has settled is only drawn once" {
+  expect still([the_square], 2).plot(usual) == [whole(the_square, 0, 2)]
+}
+
+const peeking_out: List<(i32, i32)> = [
+  (2020, 300),
+  (2500, 300),
+  (2500, 2300),
+  (500, 2300),
+  (500, 2020),
+]
+
+test "a layer is cut a gap away from the one in front" {
+  expect still([the_square], 2).plot(shifted(500, 300))
+    == [whole(the_square, 0, 2), line(peeking_out, 1, 1)]
+}
+
+test "a stroke carries on past its outline's first point, and may be reversed" {
+  expect still([the_square], 2).plot(shifted(-500, -300)) == [
+    whole(the_square, 0, 2),
+    line([(1500, -20), (1500, -300), (-500, -300), (-500, 1700), (-20, 1700)], 1, 1),
+  ]
+}
+
+test "the layer behind shows through a hole" {
+  hole = square(500, 500, 1000)
+  expect still([the_square, hole], 2).plot(shifted(800, 700)) == [
+    whole(the_square, 0, 2),
+    whole(hole, 0, 2, 1),
+    line([(1480, 700), (800, 700), (800, 1480)], 1, 1, 0),
+    line([(1300, 1480), (1300, 1200), (1480, 1200)], 1, 1, 1),
+    line([(2020, 1200), (2300, 1200), (2300, 2200), (1300, 2200), (1300, 2020)], 1, 1, 1),
+    line([(800, 2020), (800, 2700), (2800, 2700), (2800, 700), (2020, 700)], 1, 1, 0),
+  ]
+}
+
+test "the present outlines replace the ring of the present tick, which stays as it was" {
+  var growth = still([the_square], 2)
+  _ = growth.add_loop(square(5000, 0, 2000))
+  expect growth.plot(PlotSettings { ..shifted(500, 300), front: :oldest })
+    == [whole(the_square, 0, 1), line(peeking_out, 1, 2), whole(square(5500, 300, 2000), 1, 2, 1)]
+  expect growth.rings()[1].outlines.size == 1
+}
+
+test "an outline that's just the gap away is drawn whole, and one unit nearer it's cut" {
+  growth = still([the_square], 2)
+  expect growth.plot(shifted(2020, 0))[1] == whole(square(2020, 0, 2000), 1, 1)
+  expect growth.plot(shifted(2019, 0))[1]
+    == line([(2020, 0), (4019, 0), (4019, 2000), (2020, 2000)], 1, 1)
+}
+
+test "a line that's hidden still hides what's behind it" {
+  expect still([the_square], 5).plot(shifted(15, 0)) == [whole(the_square, 0, 5)]
+}
+
+test "a boundary isn't drawn, and hides nothing" {
+  var growth = still([the_square], 2)
+  growth.add_boundary(square(2200, 200, 1000), true)
+  expect growth.plot(shifted(500, 300)) == [whole(the_square, 0, 2), line(peeking_out, 1, 1)]
+}
