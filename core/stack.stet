@@ -43,6 +43,7 @@ pub fn plot(take cutouts: List<Cutout>, settings: PlotSettings) -> List<Stroke> 
     for loop_number, outline in outlines {
       pieces = in_front.visible_parts(outline).flat_map(part => cuts.fit(part, edit in_front))
       for spots in strokes.join(pieces) {
+        if strokes.length_of(spots) < F64(settings.shortest_stroke) { continue }
         drawn.push(Stroke { spots, pen, tick: cutout.tick, loop_number })
       }
     }

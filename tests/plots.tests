@@ -139,3 +139,22 @@ test "a boundary isn't drawn, and hides nothing" {
   growth.add_boundary(square(2200, 200, 1000), true)
   expect growth.plot(shifted(500, 300)) == [whole(the_square, 0, 2), line(peeking_out, 1, 1)]
 }
+
+test "a stroke that's shorter than the shortest is left out" {
+  (shortest_stroke, count) =
+    each((4700, 2), (4760, 2), (4761, 1), (4800, 1), (8000, 1), (8001, 0), (Int.max_value(), 0))
+  expect still([the_square], 2).plot(PlotSettings { ..shifted(500, 300), shortest_stroke })
+    == [whole(the_square, 0, 2), line(peeking_out, 1, 1)][..count]
+}
+
+test "an outline that's too short to draw still hides what's behind it" {
+  growth = still([square(0, 0, 600), square(2000, 0, 2000)], 2)
+  expect growth.plot(PlotSettings { ..shifted(-1700, 300), shortest_stroke: 2401 }) == [
+    whole(square(2000, 0, 2000), 0, 2, 1),
+    line([(300, 620), (300, 2300), (2300, 2300), (2300, 2020)], 1, 1, 1),
+  ]
+}
+
+test "a corner that's only visible at a single spot is left out" {
+  expect still([the_square], 2).plot(shifted(12, 16)) == [whole(the_square, 0, 2)]
+}
