@@ -1,11 +1,13 @@
 // Puts the cut ends of a visible part on the grid.
 //
-// That tilts the part a little, which can move any of it under a layer in front. So each end is
-// tried on both sides of its edge, and each choice is checked exactly. If none is clear, the
-// stretches that pass too close to what's in the way are left out, and the rest is tried again.
+// That tilts the part a little, which can move any of it under a layer in front, or onto another
+// line of its own layer. So each end is tried on both sides of its edge, and each choice is checked
+// exactly. If none is clear, the stretches that pass too close to what's in the way are left out,
+// and the rest is tried again.
 
 import ./cover { Cover, Part }
-import ./geometry { Segment, Spot }
+import ./geometry { Segment, Spot, clash, meet }
+import ./segment_index { Search, SegmentIndex }
 import ./spans { Span }
 
 // An end may be this far outside its span, in grid steps, so that it can be at the very cut.
@@ -14,28 +16,78 @@ const overshoot = 0.01
 // No choice strays this far from its span. So nothing is in the way twice, and the tries end.
 const leeway = 1.02
 
+// Fits the parts of one layer.
+pub type Cutter {
+  // A piece keeps off all of these, drawn or not, which leaves room for the pieces that come later.
+  edges: SegmentIndex,
+  // The pieces of cut edges so far.
+  pieces: SegmentIndex = SegmentIndex.new(),
+  piece_count: Size = 0,
+  search: Search = Search.new(),
+}
+
+// What's left of a span, once it keeps away from everything that one choice ran into.
+data Detour {
+  rest: List<Span>,
+  // The share of the edge that's lost to its own layer. What's lost to the layers in front was
+  // nearly hidden anyway.
+  loss: F64,
+}
+
+pub fn Cutter.new(edges: [Segment]) -> Cutter { Cutter { edges: SegmentIndex.of(edges) } }
+
 // Returns the segments to draw for a part, in order.
-pub fn fit(part: Part, edit cover: Cover) -> List<Segment> {
+pub fn Cutter.fit(edit self, part: Part, edit cover: Cover) -> List<Segment> {
   if part.span == spans.whole { return [part.edge] }
 
-  var pieces = List<Segment>(), pending: List<Span> = [part.span]
+  var fitted = List<Segment>(), pending: List<Span> = [part.span]
   while pending.pop() is some(span) {
-    var detours = List<List<Span>>()
-    for choice in choices(part.edge, span) {
-      hiders = cover.edges_too_close_to(choice)
-      if hiders.is_empty() {
-        pieces.push(choice)
-        detours.clear()
-        break
+    match @try_choices(part.edge, span, edit cover) {
+      :clear(piece) => {
+        fitted.push(piece)
+        @pieces.put(@piece_count, piece)
+        @piece_count += 1
       }
-
-      detours.push(span.without(spans_near(part.edge, hiders, F64(cover.gap) + leeway)))
+      :blocked(rest) => pending.append(rest.reversed())
     }
-
-    if detours.min_by(rest => cut_count(rest)) is some(rest) { pending.append(rest.reversed()) }
   }
 
-  pieces
+  fitted
+}
+
+type Outcome = clear(Segment) | blocked(List<Span>)
+
+fn Cutter.try_choices(edit self, edge: Segment, span: Span, edit cover: Cover) -> Outcome {
+  var detours = List<Detour>()
+  for choice in choices(edge, span) {
+    (hiders, touched) = (cover.edges_too_close_to(choice), @lines_touched_by(choice, edge))
+    if hiders.is_empty() and touched.is_empty() { return :clear(choice) }
+
+    crowded = spans_near(edge, touched, leeway)
+    detours.push(Detour {
+      rest: span.without(crowded + spans_near(edge, hiders, F64(cover.gap) + leeway)),
+      loss: span.share() - span.without(crowded).sum(left => left.share()),
+    })
+  }
+
+  // Counting the cuts favors a stroke that's a little shorter over one that's broken.
+  best = detours.min_by(detour => (detour.loss, cut_count(detour.rest))) else return :blocked([])
+  :blocked(best.rest)
+}
+
+fn Cutter.lines_touched_by(edit self, piece: Segment, edge: Segment) -> List<Segment> {
+  @edges.find(piece.bounds(), edit @search)
+  var lines = @search.found.map(entry => entry.segment).filter(line => line != edge)
+  @pieces.find(piece.bounds(), edit @search)
+  lines.extend(@search.found.map(entry => entry.segment))
+  lines.filter(line => touches(piece, edge, line))
+}
+
+// A piece may only be joined to another line at one of its edge's own ends.
+fn touches(piece: Segment, edge: Segment, line: Segment) -> Bool {
+  is_joined = (piece.from == edge.from and piece.from == line.to)
+    or (piece.to == edge.to and piece.to == line.from)
+  if is_joined { clash(piece, line) } else { meet(piece, line) }
 }
 
 fn spans_near(edge: Segment, others: [Segment], radius: F64) -> List<Span> {

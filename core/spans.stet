@@ -50,6 +50,8 @@ fn turned(vector: Vector, heading: Vector) -> Vector {
   Vector { x: heading.dot(vector), y: heading.cross(vector) }
 }
 
+pub fn Span.share(self) -> F64 { @to - @from }
+
 // What's left of this span, in order, when the others are taken out.
 pub fn Span.without(self, take others: List<Span>) -> List<Span> {
   others.sort_by(other => other.from)

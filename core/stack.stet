@@ -1,7 +1,7 @@
 // Plots the outlines of several ticks as a stack of paper cutouts.
 
 import ./cover { Cover }
-import ./cuts
+import ./cuts { Cutter }
 import ./geometry { Segment, Spot }
 import ./route
 import ./strokes { Stroke }
@@ -40,15 +40,17 @@ pub fn plot(take cutouts: List<Cutout>, settings: PlotSettings) -> List<Stroke> 
   for depth, cutout in cutouts {
     pen = pen_for(depth, cutouts.size, settings.pens)
     outlines = cutout.polygons.map(polygon => edges_of(polygon))
+    edges = outlines.flat_map(outline => outline)
+    var cutter = Cutter(edges)
     for loop_number, outline in outlines {
-      pieces = in_front.visible_parts(outline).flat_map(part => cuts.fit(part, edit in_front))
+      pieces = in_front.visible_parts(outline).flat_map(part => cutter.fit(part, edit in_front))
       for spots in strokes.join(pieces) {
         if strokes.length_of(spots) < F64(settings.shortest_stroke) { continue }
         drawn.push(Stroke { spots, pen, tick: cutout.tick, loop_number })
       }
     }
 
-    in_front.add_layer(outlines.flat_map(outline => outline))
+    in_front.add_layer(edges)
   }
 
   route.nearest_first(drawn)

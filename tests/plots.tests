@@ -158,3 +158,25 @@ test "an outline that's too short to draw still hides what's behind it" {
 test "a corner that's only visible at a single spot is left out" {
   expect still([the_square], 2).plot(shifted(12, 16)) == [whole(the_square, 0, 2)]
 }
+
+test "a sliver's sides are both drawn, though they come out less than a unit apart" {
+  var growth = still([the_square], 2)
+  _ = growth.add_loop(spots([(3000, 500), (6000, 1500), (6000, 1501)]))
+  plot = growth.plot(PlotSettings { ..shifted(-1100, 0), front: :oldest })
+  expect plot.filter(stroke => stroke.loop_number == 1)
+    == [line([(2020, 541), (4900, 1501), (4900, 1500), (2020, 540)], 1, 2, 1)]
+}
+
+// The first loop's first edge passes through (6000, 1001), between the tips of two triangles. So it
+// hits one of them if its cut end is rounded up, and the other if that's rounded down.
+test "an edge that's pinched by its own layer only loses the stretch at the pinch" {
+  var growth = still([the_square], 2)
+  _ = growth.add_loop(spots([(3000, 1000), (12000, 1003), (12000, 5000), (3000, 1900)]))
+  _ = growth.add_loop(spots([(6001, 1001), (5900, 500), (6100, 500)]))
+  _ = growth.add_loop(spots([(5999, 1001), (5900, 1500), (6100, 1500)]))
+  plot = growth.plot(PlotSettings { ..shifted(-1100, 0), front: :oldest })
+  expect plot.filter(stroke => stroke.loop_number == 1) == [
+    line([(2020, 1941), (10900, 5000), (10900, 1003), (4903, 1001)], 1, 2, 1),
+    line([(4899, 1000), (2020, 1000)], 1, 2, 1),
+  ]
+}
