@@ -372,8 +372,8 @@ export fn Growth.rings(self) -> [Ring] {
   @kept_rings
 }
 
-// Returns the rings and the present outlines as a stack of layers, in strokes that are ready for the
-// pen. The present outlines replace a ring of the present tick.
+// Returns the rings and the present outlines as a stack of layers, in strokes that are ready for
+// the pen. The present outlines replace a ring of the present tick.
 export fn Growth.plot(self, settings: PlotSettings) -> List<Stroke> fails BadPlot uses nothing {
   var cutouts = List<Cutout>()
   for ring in @kept_rings {

@@ -104,9 +104,9 @@ fn Part.spot_at(self, share: F64) -> Spot {
     else panic("an edge lies within the grid")
 }
 
-// The margin makes up for rounding its ends.
+// Rounding its ends loses nothing that's closer than the gap, which is a whole number.
 fn Part.bounds(self) -> Bounds {
-  Segment { from: @spot_at(@span.from), to: @spot_at(@span.to) }.bounds().widened(1)
+  Segment { from: @spot_at(@span.from), to: @spot_at(@span.to) }.bounds()
 }
 
 fn bounds_of(edges: [Segment]) -> Bounds {

@@ -37,3 +37,9 @@ test "a line is hidden by a layer that surrounds it from afar, or by a vast gap"
   expect seen_along(0, cover_of([[square(-20_000, -20_000, 40_000)]], 1)) == []
   expect seen_along(0, cover_of([[square(-2_000_000_000, 0, 1)]], Int.max_value())) == []
 }
+
+test "of two edges that are just the gap from a layer's edge, only the outer one is visible" {
+  outline = sides(square(40, -10, 20))
+  var cover = cover_of([[square(0, 0, 100)]], 10)
+  expect cover.visible_parts(outline) == [Part { edge: outline[0], span: spans.whole }]
+}

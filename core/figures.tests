@@ -14,7 +14,7 @@ pub table Grain | spacing: i32 {
   fine          | 5000
 }
 
-fn spot_near(x: F64, y: F64) -> Spot {
+pub fn spot_near(x: F64, y: F64) -> Spot {
   (near_x, near_y) = (x.round().to_int(), y.round().to_int())
   Spot { x: i32(near_x else panic("x is finite")), y: i32(near_y else panic("y is finite")) }
 }

@@ -11,6 +11,11 @@ fn step(from: Spot, to: Spot) -> Step {
 
 fn cross(a: Step, b: Step) -> i128 { a.x * b.y - a.y * b.x }
 
+pub fn squared_distance(a: Spot, b: Spot) -> i128 {
+  between = step(a, b)
+  between.x * between.x + between.y * between.y
+}
+
 fn lies_on(spot: Spot, segment: Segment) -> Bool {
   (a, b) = (step(spot, segment.from), step(spot, segment.to))
   cross(a, b) == 0 and a.x * b.x + a.y * b.y <= 0

@@ -1,5 +1,5 @@
 import random
-import ./plain { spots }
+import ./plain { spots, squared_distance }
 
 // Looks at every remaining stroke each time.
 fn slow_route(take left: List<Stroke>) -> List<Stroke> {
@@ -7,11 +7,14 @@ fn slow_route(take left: List<Stroke>) -> List<Stroke> {
   while left.find_min_by(
     stroke => (
       stroke.pen,
-      min(squared(here, stroke.spots[0]), squared(here, stroke.spots.reversed()[0])),
+      min(
+        squared_distance(here, stroke.spots[0]),
+        squared_distance(here, stroke.spots.reversed()[0]),
+      ),
     )
   ) is some(at) {
     var next = left.remove(at)
-    if squared(here, next.spots.reversed()[0]) < squared(here, next.spots[0]) {
+    if squared_distance(here, next.spots.reversed()[0]) < squared_distance(here, next.spots[0]) {
       next.spots.reverse()
     }
 
@@ -20,11 +23,6 @@ fn slow_route(take left: List<Stroke>) -> List<Stroke> {
   }
 
   route
-}
-
-fn squared(a: Spot, b: Spot) -> i128 {
-  (x, y) = (i128(a.x) - b.x, i128(a.y) - b.y)
-  x * x + y * y
 }
 
 // From a grid so small that most choices are ties, to the whole of it.

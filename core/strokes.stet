@@ -36,6 +36,9 @@ pub fn join(pieces: [Segment]) -> List<List<Spot>> {
 
 pub fn length_of(line: [Spot]) -> F64 {
   var length = 0.0
-  for at in 1..line.size { length += F64(line[at - 1].squared_distance_to(line[at])).sqrt() }
+  for at in 1..line.size {
+    length += F64(line[at - 1].squared_distance_to(line[at])).sqrt()
+  }
+
   length
 }
