@@ -58,14 +58,28 @@ pub fn Cover.edges_too_close_to(edit self, segment: Segment) -> List<Segment> {
 }
 
 fn Layer.parts_clear_of_edges(self, parts: [Part], gap: Int, edit search: Search) -> List<Part> {
-  var clear = List<Part>()
+  // A wide gap takes in thousands of edges, but the nearest usually hides a long run of parts
+  // alone.
+  var clear = List<Part>(), nearest: Segment? = none
   for part in parts {
+    if part.is_all_hidden_by(nearest, gap) { continue }
     @edges.find(part.bounds().widened(gap), edit search)
+    start = part.spot_at(part.span.from)
+    nearest = search.found.min_by(entry => start.squared_distance_to(entry.segment.from))?.segment
+    if part.is_all_hidden_by(nearest, gap) { continue }
+
     hidden = search.found.filter_map(entry => hidden_span(part.edge, entry.segment, gap))
     for span in part.span.without(hidden) { clear.push(Part { edge: part.edge, span }) }
   }
 
   clear
+}
+
+fn Part.is_all_hidden_by(self, front_edge: Segment?, gap: Int) -> Bool {
+  front_edge is some(edge)
+    and hidden_span(@edge, edge, gap) is some(hidden)
+    and hidden.from <= @span.from
+    and @span.to <= hidden.to
 }
 
 fn hidden_span(edge: Segment, front_edge: Segment, gap: Int) -> Span? {

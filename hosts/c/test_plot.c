@@ -197,6 +197,12 @@ int main(void) {
     growfold_drop_StrokeList(&plot);
   }
 
+  // Every edge is within this gap of every other.
+  start = clock();
+  growfold_StrokeList front_alone = plot_of(&growth, (growfold_PlotSettings){.gap = 1000000, .pens = PENS});
+  EXPECT(front_alone.size == 1 && seconds_since(start) <= tick_seconds);
+  growfold_drop_StrokeList(&front_alone);
+
   growfold_StrokeListOrBadPlot refused = growfold_Growth_plot(&growth, &(growfold_PlotSettings){.gap = GAP});
   EXPECT(refused.kind == growfold_StrokeListOrBadPlot_failed && refused.failed == growfold_BadPlot_too_few_pens);
 
