@@ -7,6 +7,7 @@ import ./core/body { Body }
 import ./core/forces { Scale }
 import ./core/geometry { Segment, share_just_their_joint, share_nothing, surrounds }
 import ./core/loops { Loops, agree_on_order, is_fence, keeps_order, keeps_sides }
+import ./core/plot_check { are_untangled }
 import ./core/segment_index { SegmentIndex }
 import ./core/sheet
 import ./core/stack { Cutout }
@@ -375,6 +376,8 @@ export fn Growth.rings(self) -> [Ring] {
 // Returns the rings and the present outlines as a stack of layers, in strokes that are ready for
 // the pen. The present outlines replace a ring of the present tick.
 export fn Growth.plot(self, settings: PlotSettings) -> List<Stroke> fails BadPlot uses nothing {
+  claim if succeeds { are_untangled(result) }
+
   var cutouts = List<Cutout>()
   for ring in @kept_rings {
     if ring.tick != @ticks { cutouts.push(cutout_of(ring.tick, ring.outlines)) }

@@ -3,6 +3,7 @@
 import ./cover { Cover }
 import ./cuts { Cutter }
 import ./geometry { Segment, Spot }
+import ./plot_check { are_untangled, check_untangled }
 import ./route
 import ./strokes { Stroke }
 
@@ -29,6 +30,8 @@ pub data Cutout { tick: Size, polygons: List<List<Spot>> }
 
 // The cutouts are given oldest first.
 pub fn plot(take cutouts: List<Cutout>, settings: PlotSettings) -> List<Stroke> fails BadPlot {
+  claim if succeeds { are_untangled(result) }
+
   if settings.gap < 1 { fail :gap_too_small }
   if settings.pens < 1 { fail :too_few_pens }
   if settings.shortest_stroke < 0 { fail :negative_shortest_stroke }
@@ -36,9 +39,16 @@ pub fn plot(take cutouts: List<Cutout>, settings: PlotSettings) -> List<Stroke> 
   if settings.front is :newest { cutouts.reverse() }
   for depth in 0..cutouts.size { cutouts[depth].shift(depth, settings) }
 
+  ordered = route.nearest_first(visible_strokes(cutouts, settings))
+  if not check_untangled(ordered) { panic("the gap and the cutter keep strokes apart") }
+  ordered
+}
+
+// The layers are given from the front, and have been moved.
+fn visible_strokes(layers: [Cutout], settings: PlotSettings) -> List<Stroke> {
   var drawn = List<Stroke>(), in_front = Cover(settings.gap)
-  for depth, cutout in cutouts {
-    pen = pen_for(depth, cutouts.size, settings.pens)
+  for depth, cutout in layers {
+    pen = pen_for(depth, layers.size, settings.pens)
     outlines = cutout.polygons.map(polygon => edges_of(polygon))
     edges = outlines.flat_map(outline => outline)
     var cutter = Cutter(edges)
@@ -53,7 +63,7 @@ pub fn plot(take cutouts: List<Cutout>, settings: PlotSettings) -> List<Stroke> 
     in_front.add_layer(edges)
   }
 
-  route.nearest_first(drawn)
+  drawn
 }
 
 fn edges_of(polygon: [Spot]) -> List<Segment> {
