@@ -17,9 +17,15 @@ if cmp -s dist/first.svg dist/other.svg; then echo "the seed made no difference"
 test "$(grep -c '<polygon' dist/first.svg)" = 3  # One ring of three loops.
 test "$(tail -n 1 dist/first.svg)" = "</svg>"
 
+compile stack
+dist/stack > dist/stack.svg
+dist/stack | cmp - dist/stack.svg
+test "$(grep -A 1 '<g id="pen' dist/stack.svg | grep -c '<polyline')" = 4  # Each pen has strokes.
+test "$(tail -n 1 dist/stack.svg)" = "</svg>"
+
 # A drawing that can't be written is a failure, whether it's short enough to be buffered or not.
-for ticks in 0 200; do
-  if dist/coral $ticks >&- 2>/dev/null; then echo "a lost drawing went unnoticed"; exit 1; fi
+for sketch in "coral 0" "coral 200" "stack 0" "stack 200"; do
+  if dist/$sketch >&- 2>/dev/null; then echo "a lost drawing went unnoticed"; exit 1; fi
 done
 
 compile test_growfold
