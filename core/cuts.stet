@@ -16,6 +16,9 @@ const overshoot = 0.01
 // No choice strays this far from its span. So nothing is in the way twice, and the tries end.
 const leeway = 1.02
 
+// How many times to look further back for a spot that's nearer to the edge. Each goes twice as far.
+const retreat_count = 12
+
 // Fits the parts of one layer.
 pub type Cutter {
   // A piece keeps off all of these, drawn or not, which leaves room for the pieces that come later.
@@ -58,8 +61,9 @@ pub fn Cutter.fit(edit self, part: Part, edit cover: Cover) -> List<Segment> {
 type Outcome = clear(Segment) | blocked(List<Span>)
 
 fn Cutter.try_choices(edit self, edge: Segment, span: Span, edit cover: Cover) -> Outcome {
+  (first, last) = steps_in(edge, span)
   var detours = List<Detour>()
-  for choice in choices(edge, span) {
+  for choice in choices(edge, first, last) {
     (hiders, touched) = (cover.edges_too_close_to(choice), @lines_touched_by(choice, edge))
     if hiders.is_empty() and touched.is_empty() { return :clear(choice) }
 
@@ -72,7 +76,51 @@ fn Cutter.try_choices(edit self, edge: Segment, span: Span, edit cover: Cover) -
 
   // Counting the cuts favors a stroke that's a little shorter over one that's broken.
   best = detours.min_by(detour => (detour.loss, cut_count(detour.rest))) else return :blocked([])
+  if best.loss > 0.0 and @straighter_piece(edge, span, best.rest, edit cover) is some(piece) {
+    return :clear(piece)
+  }
+
   :blocked(best.rest)
+}
+
+// Between two close lines, any tilt may cost a long stretch. But a little further back, the edge
+// usually passes much nearer to a spot. The ends only go back into what would be lost anyway.
+fn Cutter.straighter_piece(
+  edit self,
+  edge: Segment,
+  span: Span,
+  rest: [Span],
+  edit cover: Cover,
+) -> Segment? {
+  (first, last) = steps_in(edge, span)
+  kept = Span { from: rest.first()?.from else span.to, to: rest.last()?.to else span.from }
+  (kept_first, kept_last) = steps_in(edge, kept)
+
+  // An end that's a point of the outline stays there.
+  latest = if first == 0 { first } else { min(kept_first, last) }
+  earliest = if last == step_count(edge) { last } else { max(kept_last, first) }
+  for doubling in 0..retreat_count {
+    back = 1 << doubling
+    from = straightest_step(edge, min(first + back, latest), min(first + 2 * back - 1, latest))
+    to = straightest_step(edge, max(last - 2 * back + 1, earliest), max(last - back, earliest))
+    for choice in choices(edge, from, to) {
+      if @lines_touched_by(choice, edge).is_empty() and cover.edges_too_close_to(choice).is_empty() {
+        return choice
+      }
+    }
+  }
+
+  none
+}
+
+// The step from `low` to `high` at which the edge is nearest to a spot.
+fn straightest_step(edge: Segment, low: Int, high: Int) -> Int {
+  steps = step_count(edge)
+  rise = min((Int(edge.to.x) - edge.from.x).abs(), (Int(edge.to.y) - edge.from.y).abs())
+  List.filled_by(high - low + 1, i => low + i).min_by(step => {
+    above = i128(rise) * step % steps
+    min(above, steps - above)
+  }) else panic("the range isn't empty")
 }
 
 fn Cutter.lines_touched_by(edit self, piece: Segment, edge: Segment) -> List<Segment> {
@@ -96,11 +144,16 @@ fn spans_near(edge: Segment, others: [Segment], radius: F64) -> List<Span> {
 
 fn cut_count(rest: [Span]) -> Int { rest.sum(span => Int(span.from > 0.0) + Int(span.to < 1.0)) }
 
-// The segments that could stand for a span, nearest first. There are none if it's too short.
-fn choices(edge: Segment, span: Span) -> List<Segment> {
+// The first and last whole steps in a span.
+fn steps_in(edge: Segment, span: Span) -> (Int, Int) {
   steps = F64(step_count(edge))
   first = (span.from * steps - overshoot).ceil().to_int() else panic("a span is finite")
   last = (span.to * steps + overshoot).floor().to_int() else panic("a span is finite")
+  (first, last)
+}
+
+// The segments that could stand for the edge between two steps, nearest first.
+fn choices(edge: Segment, first: Int, last: Int) -> List<Segment> {
   if first >= last { return [] }
 
   ends = spots_beside(edge, last)

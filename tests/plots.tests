@@ -180,3 +180,36 @@ test "an edge that's pinched by its own layer only loses the stretch at the pinc
     line([(4899, 1000), (2020, 1000)], 1, 2, 1),
   ]
 }
+
+// Their four long sides come out within a unit of each other, so the inner two have no room to
+// tilt.
+test "an edge between two close lines is cut a little further back, and not left out" {
+  var growth = still([the_square], 2)
+  _ = growth.add_loop(spots([(3001, 500), (6001, 1500), (6001, 1499)]))
+  _ = growth.add_loop(spots([(3000, 500), (6002, 1501), (6002, 1502)]))
+  plot = growth.plot(PlotSettings { ..shifted(-1100, 0), front: :oldest })
+  slivers = plot.filter(stroke => stroke.loop_number > 0)
+  expect slivers.map(stroke => stroke.spots.size) == [4, 4]
+  expect slivers.all(stroke => stroke.spots[0].x <= 2023 and stroke.spots[3].x <= 2023)
+}
+
+test "a long edge is cut by every tooth of a comb" {
+  var comb = spots([(100_000, -500), (0, -500)])
+  for tooth in 0..100 {
+    x = i32(1000 * tooth)
+    comb.extend(spots([(x, 0), (x, 5000), (x + 500, 5000), (x + 500, 0)]))
+  }
+
+  var growth = Growth(Settings { spacing: 110, ticks_per_ring: 1 })
+  _ = growth.add_loop(comb)
+  growth.tick(_ => 0.0)
+  _ = growth.add_loop(spots([(0, 12_000), (100_000, 12_000), (50_000, 900_000)]))
+  growth.tick(_ => 0.0)
+
+  plot = growth.plot(PlotSettings { ..shifted(0, -10_000), front: :oldest })
+  for tooth in 0..99 {
+    x = i32(1000 * tooth)
+    expect plot.has(line([(x + 520, 2000), (x + 980, 2000)], 1, 2, 1))
+      or plot.has(line([(x + 980, 2000), (x + 520, 2000)], 1, 2, 1))
+  }
+}
