@@ -1,7 +1,13 @@
 # Notes
 
 ## Open questions
-None.
+- **How hard should a plot try to keep a cut edge that has almost no room?** A cut end is tried on
+  both sides of its edge, and then, between lines of its own layer, at a dozen places up to about
+  4,000 units further back. If none is clear, the stretch within about a unit of the line that it would
+  touch is left out. That's taken to be "as much as needed", though a full search might keep more.
+- **May a visible stretch break where it's less than a unit from being hidden?** It's taken that it
+  may, but only on an edge that's cut elsewhere, and whose rounded end would tilt it under a layer in
+  front. "No part of a stroke is hidden" then outranks "one stroke for each stretch".
 
 ## Rules that must always hold
 1. No outline crosses or touches itself, another outline or a boundary, on the integer grid.
@@ -65,9 +71,11 @@ rate of 1. Longer growth can push it further.
 - A cut end is within one unit of its edge. No part of a stroke is hidden, and whatever is three or
   more units clear of being hidden is drawn. But where a cut edge would touch another line of its
   own layer, as much of that edge as needed may be left out.
+- An edge that nothing hides is drawn whole, even if it's exactly the gap from a layer in front.
 - A stroke that's shorter than the shortest stroke is left out, and so is a single spot.
 - With n layers and p pens, layer k gets pen k × p / n, rounded down.
 - Strokes come pen by pen, lowest first. The pen begins at (0, 0), and stays where it is when it's
   changed. Next is that pen's remaining stroke with an end nearest to the pen, reversed if need be.
+  A tie goes to the layer that's nearer the front, and then to the lower loop.
 - A plot is refused for a gap or a number of pens below 1, a negative shortest stroke, or a shift
-  that would move any layer's point off the grid.
+  that would move any layer's point off the grid. If several apply, it names the first of those.
