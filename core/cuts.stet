@@ -104,7 +104,8 @@ fn Cutter.straighter_piece(
     from = straightest_step(edge, min(first + back, latest), min(first + 2 * back - 1, latest))
     to = straightest_step(edge, max(last - 2 * back + 1, earliest), max(last - back, earliest))
     for choice in choices(edge, from, to) {
-      if @lines_touched_by(choice, edge).is_empty() and cover.edges_too_close_to(choice).is_empty() {
+      if @lines_touched_by(choice, edge).is_empty()
+          and cover.edges_too_close_to(choice).is_empty() {
         return choice
       }
     }

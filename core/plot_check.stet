@@ -59,14 +59,7 @@ fn links_of(strokes: [Stroke]) -> List<Link> {
 
   var links = List<Link>()
   for n, stroke in strokes {
-    invariant has_links_of(links, strokes, n)
-
-    for i in 0..stroke.spots.size - 1 {
-      invariant has_links_of(links, strokes, n)
-      invariant every done in 0..i { links.has(link_at(strokes, n, done)) }
-
-      links.push(link_at(strokes, n, i))
-    }
+    for i in 0..stroke.spots.size - 1 { links.push(link_at(strokes, n, i)) }
   }
 
   links

@@ -60,11 +60,7 @@ pub fn SegmentIndex.of(segments: [Segment]) -> SegmentIndex {
   claim every id: Size { result.get(id) == segments.get(id) }
 
   var index = SegmentIndex.new()
-  for at, segment in segments {
-    invariant every id: Size { index.get(id) == segments[..at].get(id) }
-
-    index.store(at, segment)
-  }
+  for at, segment in segments { index.store(at, segment) }
 
   index.repack()
   index
