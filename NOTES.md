@@ -1,13 +1,13 @@
 # Notes
 
 ## Open questions
-- **How hard should a plot try to keep a cut edge that has almost no room?** A cut end is tried on
-  both sides of its edge, and then, between lines of its own layer, at a dozen places up to about
-  4,000 units further back. If none is clear, the stretch within about a unit of the line that it would
-  touch is left out. That's taken to be "as much as needed", though a full search might keep more.
-- **May a visible stretch break where it's less than a unit from being hidden?** It's taken that it
-  may, but only on an edge that's cut elsewhere, and whose rounded end would tilt it under a layer in
-  front. "No part of a stroke is hidden" then outranks "one stroke for each stretch".
+- **May thinning make strokes cross or touch?** It's taken that it may not. "No spot is left to spare"
+  clashes with rule 12 wherever dropping a spot would make a stroke meet itself or another, and there
+  the spot is kept. So at any tolerance, a whole outline is still at least a triangle. Spots are tried
+  one at a time, with no search for another choice of them that would have avoided the clash.
+- **May a thinned stroke pass to the other side of a tiny one?** It's taken that it may, if they don't
+  touch, since rule 2 is about outlines and thinning leaves those alone. It can only happen to a
+  stroke that lies wholly within the tolerance of the thinned one.
 
 ## Rules that must always hold
 1. No outline crosses or touches itself, another outline or a boundary, on the integer grid.
@@ -28,8 +28,11 @@
     line that crowds it, and that includes another part of itself. The exception is a slow creep
     in a few cramped shapes, whose limit README.md gives.
 12. No stroke of a plot crosses or touches itself or another, on the integer grid, except that a
-    whole outline ends where it began.
+    whole outline ends where it began. That holds at any tolerance.
 13. Asking for a plot changes nothing, and the same drawing and choices give the same plot.
+14. Every spot of the full plot is within the tolerance of its thinned stroke.
+15. Whatever the tolerance, I get the same strokes in the same order, with the same ends, pens, ticks
+    and loops.
 
 A loop has room if it's at least five spacings across, and no boundary, other loop or other part of
 itself is within two spacings of it. The line running on from a point, straight or round a corner,
@@ -70,12 +73,21 @@ rate of 1. Longer growth can push it further.
   whole is in order, and starts and ends at its first point.
 - A cut end is within one unit of its edge. No part of a stroke is hidden, and whatever is three or
   more units clear of being hidden is drawn. But where a cut edge would touch another line of its
-  own layer, as much of that edge as needed may be left out.
+  own layer, its end is tried on both sides of the edge, and at a dozen places up to about 4,000
+  units further back. If none is clear, the stretch within about a unit of that line is left out.
+- A visible stretch may break where it's less than a unit from being hidden, but only on an edge
+  that's cut elsewhere, and whose rounded end would tilt it under a layer in front.
 - An edge that nothing hides is drawn whole, even if it's exactly the gap from a layer in front.
 - A stroke that's shorter than the shortest stroke is left out, and so is a single spot.
 - With n layers and p pens, layer k gets pen k × p / n, rounded down.
 - Strokes come pen by pen, lowest first. The pen begins at (0, 0), and stays where it is when it's
   changed. Next is that pen's remaining stroke with an end nearest to the pen, reversed if need be.
   A tie goes to the layer that's nearer the front, and then to the lower loop.
-- A plot is refused for a gap or a number of pens below 1, a negative shortest stroke, or a shift
-  that would move any layer's point off the grid. If several apply, it names the first of those.
+- The rules above give the full plot, which is what a tolerance of 0 returns. Above 0, each of its
+  strokes is then thinned, so it may end up shorter than the shortest stroke, or stray into the gap.
+- A thinned stroke keeps its first and last spots, and some of the others, in order. A spot that's
+  dropped is at most the tolerance from the segment that joins the kept spots on either side of it.
+- No spot is left to spare: dropping any one more would break the rule above, or rule 12.
+- A plot is refused for a gap or a number of pens below 1, a negative shortest stroke, a shift that
+  would move any layer's point off the grid, or a negative tolerance. If several apply, it names the
+  first of those.
