@@ -91,15 +91,23 @@ pub fn are_closer_than(a: Segment, b: Segment, gap: Int) -> Bool {
 }
 
 fn Segment.passes_closer_than(self, spot: Spot, gap: Int) -> Bool {
-  limit = i128(gap) * gap
+  @squared_distance_to(spot, :floor) < i128(gap) * gap
+}
+
+// Whether some point of the segment is at most `reach` from the spot.
+pub fn Segment.passes_within(self, spot: Spot, reach: Int) -> Bool {
+  @squared_distance_to(spot, :ceiling) <= i128(reach) * reach
+}
+
+// Rounding down changes no `<` with a whole number, and rounding up changes no `<=`.
+fn Segment.squared_distance_to(self, spot: Spot, rounding: Round) -> i128 {
   (to_start, to_end) = (spot.squared_distance_to(@from), spot.squared_distance_to(@to))
   squared_length = @from.squared_distance_to(@to)
   is_beside = (to_start - to_end).abs() < squared_length
-  if not is_beside { return min(to_start, to_end) < limit }
+  if not is_beside { return min(to_start, to_end) }
 
-  // Rounding down changes no comparison with a whole number.
   side = @side_of(spot)
-  (side.mul_div(side, squared_length, :floor) else panic("a squared distance fits")) < limit
+  side.mul_div(side, squared_length, rounding) else panic("a squared distance fits")
 }
 
 // Whether `second`, which starts where `first` ends, runs back along it.

@@ -68,3 +68,17 @@ test "a spot that's just the gap from a slope isn't closer, however long that is
   expect not are_closer_than(slope, spot, 2_000_000_000)
   expect are_closer_than(slope, spot, 2_000_000_001)
 }
+
+test "a small segment passes within reach of a spot when the plain version says so" {
+  (spot, reach) = (Spot { x: i32(each(-1..3)), y: i32(each(-1..3)) }, each(0..4))
+  for line in small_segments() {
+    expect line.passes_within(spot, reach) == plain.is_within(spot, line, reach)
+  }
+}
+
+test "a spot that's just the reach from a long slope is within it, and a hair further isn't" {
+  slope = segment(-2_000_000_000, -1_500_000_000, 2_000_000_000, 1_500_000_000)
+  expect slope.passes_within(Spot { x: -1_200_000_000, y: 1_600_000_000 }, 2_000_000_000)
+  expect not slope.passes_within(Spot { x: -1_199_999_999, y: 1_600_000_001 }, 2_000_000_000)
+  expect slope.passes_within(Spot { x: i32.min_value(), y: i32.max_value() }, Int.max_value())
+}

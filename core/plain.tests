@@ -45,19 +45,22 @@ pub fn overlap_at_joint(first: Segment, second: Segment) -> Bool {
 // Whether the segments come closer than `gap`. They cross, or one's end is near the other.
 pub fn come_closer_than(a: Segment, b: Segment, gap: Int) -> Bool {
   share_a_point(a, b)
-    or [a.from, a.to].any(spot => is_closer_than(spot, b, gap))
-    or [b.from, b.to].any(spot => is_closer_than(spot, a, gap))
+    or [a.from, a.to].any(spot => compare_distance(spot, b, gap) < 0)
+    or [b.from, b.to].any(spot => compare_distance(spot, a, gap) < 0)
+}
+
+pub fn is_within(spot: Spot, segment: Segment, reach: Int) -> Bool {
+  compare_distance(spot, segment, reach) <= 0
 }
 
 // Finds the segment's nearest point, which is `part / whole` of the way along it.
-fn is_closer_than(spot: Spot, segment: Segment, gap: Int) -> Bool {
+fn compare_distance(spot: Spot, segment: Segment, limit: Int) -> Int {
   (along, out) = (step(segment.from, segment.to), step(segment.from, spot))
   whole = max(1, along.x * along.x + along.y * along.y)
   part = (along.x * out.x + along.y * out.y).clamp(0, whole)
   squared(out.x * whole - along.x * part)
-      .add(squared(out.y * whole - along.y * part))
-      .compare(squared(whole).mul(squared(gap)))
-    < 0
+    .add(squared(out.y * whole - along.y * part))
+    .compare(squared(whole).mul(squared(limit)))
 }
 
 fn squared(n: i128) -> big.Nat {
