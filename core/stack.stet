@@ -6,6 +6,7 @@ import ./geometry { Segment, Spot }
 import ./plot_check { are_untangled, check_untangled }
 import ./route
 import ./strokes { Stroke }
+import ./thinning { thin }
 
 // Which layer is in front of all the others.
 pub type Front = newest | oldest
@@ -21,9 +22,17 @@ pub data PlotSettings {
   shortest_stroke: Int = 0,
   // The layers are shared out among this many pens, from the front. It has to be at least 1.
   pens: Int = 1,
+  // Above 0, spots are dropped from each stroke, so long as it passes at most this far from them
+  // and touches nothing. It can't be negative.
+  tolerance: Int = 0,
 }
 
-pub type BadPlot = gap_too_small | too_few_pens | negative_shortest_stroke | shift_leaves_grid
+pub type BadPlot =
+  | gap_too_small
+  | too_few_pens
+  | negative_shortest_stroke
+  | shift_leaves_grid
+  | negative_tolerance
 
 // The closed lines of one tick.
 pub data Cutout { tick: Size, polygons: List<List<Spot>> }
@@ -38,10 +47,15 @@ pub fn plot(take cutouts: List<Cutout>, settings: PlotSettings) -> List<Stroke> 
 
   if settings.front is :newest { cutouts.reverse() }
   for depth in 0..cutouts.size { cutouts[depth].shift(depth, settings) }
+  if settings.tolerance < 0 { fail :negative_tolerance }
 
-  ordered = route.nearest_first(visible_strokes(cutouts, settings))
-  if not check_untangled(ordered) { panic("the gap and the cutter keep strokes apart") }
-  ordered
+  full = route.nearest_first(visible_strokes(cutouts, settings))
+  drawn = if settings.tolerance == 0 { full } else { thin(full, settings.tolerance) }
+  if not check_untangled(drawn) {
+    panic("the gap, the cutter and the thinner keep strokes apart")
+  }
+
+  drawn
 }
 
 // The layers are given from the front, and have been moved.

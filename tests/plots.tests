@@ -1,6 +1,7 @@
 // Plots of simple shapes, whose strokes can be worked out by hand.
 
 import ../growfold { Growth, PlotSettings, Settings, Spot, Stroke }
+import ../core/figures { circle, furthest_from }
 import ../core/plain { spots, square }
 
 const usual = PlotSettings { gap: 20, pens: 2 }
@@ -212,4 +213,101 @@ test "a long edge is cut by every tooth of a comb" {
     expect plot.has(line([(x + 520, 2000), (x + 980, 2000)], 1, 2, 1))
       or plot.has(line([(x + 980, 2000), (x + 520, 2000)], 1, 2, 1))
   }
+}
+
+fn thinned(tolerance: Int) -> PlotSettings { PlotSettings { ..usual, tolerance } }
+
+const square_with_middles: List<Spot> = spots([
+  (0, 0),
+  (1000, 0),
+  (2000, 0),
+  (2000, 1000),
+  (2000, 2000),
+  (1000, 2000),
+  (0, 2000),
+  (0, 1000),
+])
+
+test "spots along a straight side are dropped at any tolerance but 0, and stay in the outline" {
+  growth = still([square_with_middles], 0)
+  expect growth.plot(thinned(0)) == [whole(square_with_middles, 0, 0)]
+  expect growth.plot(thinned(1)) == [whole(the_square, 0, 0)]
+  expect growth.outlines()[0].points.map(point => point.spot) == square_with_middles
+}
+
+test "a whole outline keeps its first spot, even in the middle of a side" {
+  expect still([square_with_middles[1..] + square_with_middles[..1]], 0).plot(thinned(1))
+    == [line([(1000, 0), (2000, 0), (2000, 2000), (0, 2000), (0, 0), (1000, 0)], 0, 0)]
+}
+
+const bulging_square: List<Spot> = spots([(0, 0), (1000, -100), (2000, 0), (2000, 2000), (0, 2000)])
+
+test "a spot that's just the tolerance away is dropped" {
+  growth = still([bulging_square], 0)
+  expect growth.plot(thinned(99)) == [whole(bulging_square, 0, 0)]
+  expect growth.plot(thinned(100)) == [whole(the_square, 0, 0)]
+}
+
+test "a stroke is measured against the shortest before it's thinned" {
+  growth = still([bulging_square], 0)
+  expect growth.plot(PlotSettings { ..thinned(100), shortest_stroke: 8005 })
+    == [whole(the_square, 0, 0)]
+  expect growth.plot(PlotSettings { ..thinned(100), shortest_stroke: 8010 }) == []
+}
+
+test "a spike keeps its tip" {
+  spiked = spots([(0, 0), (3000, 0), (2000, 4), (2000, 2000), (0, 2000)])
+  expect still([spiked], 0).plot(thinned(10)) == [whole(spiked, 0, 0)]
+}
+
+test "a circle loses most of its spots, and stays near them all" {
+  round = circle(360, 3000.0)
+  plot = still([round], 0).plot(thinned(10))
+  expect plot.size == 1 and 41 <= plot[0].spots.size <= 73
+  expect furthest_from(plot[0].spots[1..], round) <= 10.0
+}
+
+test "a stroke that's cut keeps its cut ends" {
+  expect still([square_with_middles], 2).plot(PlotSettings { ..shifted(-500, -300), tolerance: 5 })
+    == [
+      whole(the_square, 0, 2),
+      line([(1500, -20), (1500, -300), (-500, -300), (-500, 1700), (-20, 1700)], 1, 1),
+    ]
+}
+
+test "a negative tolerance is refused, even with no loop" {
+  expect still([], 0).plot(thinned(each(-1, Int.min_value()))) fails :negative_tolerance
+  expect still([], 0).plot(thinned(10)) == []
+}
+
+test "any other reason for a refusal comes before the tolerance" {
+  (growth, bad) = (still([the_square], 2), thinned(-1))
+  expect growth.plot(bad) fails :negative_tolerance
+  expect growth.plot(PlotSettings { ..bad, gap: 0 }) fails :gap_too_small
+  expect growth.plot(PlotSettings { ..bad, pens: 0 }) fails :too_few_pens
+  expect growth.plot(PlotSettings { ..bad, shortest_stroke: -1 }) fails :negative_shortest_stroke
+  expect growth.plot(PlotSettings { ..bad, shift_x: 1 << 31 }) fails :shift_leaves_grid
+}
+
+test "a whole outline is still a triangle at the largest tolerance, and isn't drawn over itself" {
+  expect still([the_square], 0).plot(thinned(each(3000, Int.max_value())))
+    == [line([(0, 0), (2000, 2000), (0, 2000), (0, 0)], 0, 0)]
+}
+
+test "a spot stays just if dropping it would cross or touch another stroke" {
+  (tip, outer) = each((-50, bulging_square), (0, bulging_square), (1, the_square))
+  hole = spots([(1000, i32(tip)), (1500, 1000), (500, 1000)])
+  expect still([bulging_square, hole], 0).plot(thinned(100))
+    == [whole(outer, 0, 0), whole(hole, 0, 0, 1)]
+}
+
+test "a spot stays if dropping it would cross its own stroke" {
+  notched = spots([(0, 0), (1000, -100), (2000, 0), (2000, 2000), (1000, -50), (0, 2000)])
+  expect still([notched], 0).plot(thinned(100)) == [whole(notched, 0, 0)]
+}
+
+test "a spot is dropped after all, once the stroke that was in the way has been thinned" {
+  hole = spots([(500, 40), (1000, -50), (1500, 40), (1500, 1040), (500, 1040)])
+  expect still([bulging_square, hole], 0).plot(thinned(100))
+    == [whole(the_square, 0, 0), whole(square(500, 40, 1000), 0, 0, 1)]
 }
