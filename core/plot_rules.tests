@@ -8,7 +8,7 @@ import ./strokes { Stroke }
 
 // The cutouts are given oldest first. The plot has to have kept its crumbs.
 pub fn expect_every_rule(cutouts: [Cutout], settings: PlotSettings, plot: [Stroke]) {
-  expect_untangled(plot)
+  expect is_untangled(plot)
   expect_nearest_first(plot)
 
   var in_front = List<Cutout>(), seen = 0
@@ -42,23 +42,57 @@ fn segments_of(line: [Spot]) -> List<Segment> { copy sides(line)[..line.size - 1
 
 fn is_closed(line: [Spot]) -> Bool { line.first() == line.last() }
 
-fn expect_untangled(plot: [Stroke]) {
+pub fn is_untangled(plot: [Stroke]) -> Bool {
   var earlier = List<Segment>()
   for stroke in plot {
     segments = segments_of(stroke.spots)
-    expect segments.size >= 1 and segments.all(segment => segment.from != segment.to)
+    if segments.is_empty() or segments.any(segment => segment.from == segment.to) { return false }
     if is_closed(stroke.spots) {
-      expect plain.is_simple(stroke.spots[1..])
+      if not plain.is_simple(stroke.spots[1..]) { return false }
     } else {
       for at in 1..segments.size {
-        expect not plain.overlap_at_joint(segments[at - 1], segments[at])
-        expect not segments[..at - 1].any(other => plain.share_a_point(other, segments[at]))
+        if plain.overlap_at_joint(segments[at - 1], segments[at]) { return false }
+        if segments[..at - 1].any(other => plain.share_a_point(other, segments[at])) {
+          return false
+        }
       }
     }
 
-    expect not segments.any(a => earlier.any(b => plain.share_a_point(a, b)))
+    if segments.any(a => earlier.any(b => plain.share_a_point(a, b))) { return false }
     earlier.extend(segments)
   }
+
+  true
+}
+
+pub fn expect_thinned(full: [Stroke], tolerance: Int, plot: [Stroke]) {
+  expect plot.size == full.size and is_untangled(plot)
+  for n, stroke in plot {
+    expect stroke == Stroke { ..full[n], spots: stroke.spots }
+    expect stands_for(stroke.spots, full[n].spots, tolerance)
+
+    // No spot is left to spare.
+    for at in 1..stroke.spots.size - 1 {
+      var thinner = copy plot
+      _ = thinner[n].spots.remove(at)
+      expect not (stands_for(thinner[n].spots, full[n].spots, tolerance) and is_untangled(thinner))
+    }
+  }
+}
+
+// The line has the full one's ends and some of its other spots, in order, and passes near the rest.
+fn stands_for(line: [Spot], full: [Spot], tolerance: Int) -> Bool {
+  var reached = 1
+  for spot in full[1..] {
+    to = line.get(reached) else return false
+    if spot == to {
+      reached += 1
+    } else if not plain.is_within(spot, Segment { from: line[reached - 1], to }, tolerance) {
+      return false
+    }
+  }
+
+  line[0] == full[0] and reached == line.size
 }
 
 pub fn expect_nearest_first(plot: [Stroke]) {

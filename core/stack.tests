@@ -1,7 +1,7 @@
 import random
 import ./figures
 import ./plain
-import ./plot_rules { expect_every_rule, expect_nearest_first }
+import ./plot_rules { expect_every_rule, expect_nearest_first, expect_thinned }
 
 // Loops that don't meet each other. Their corners are on or just off a lattice of this unit, so
 // they have slivers, and lines that graze those of other layers.
@@ -53,6 +53,15 @@ test "a plot of any layers keeps every rule" (reach: Reach, seed: u64) {
   set_time_limit(120s)
   (cutouts, settings) = random_stack(reach, seed)
   expect_every_rule(cutouts, settings, plot(cutouts, settings))
+}
+
+test "a plot of any layers is thinned by the rules" (reach: Reach, seed: u64) {
+  set_time_limit(120s)
+  (cutouts, settings) = random_stack(reach, seed)
+  full = plot(cutouts, settings)
+  for tolerance in [1, reach.unit * reach.size / 2, Int.max_value()] {
+    expect_thinned(full, tolerance, plot(cutouts, PlotSettings { ..settings, tolerance }))
+  }
 }
 
 fn length(stroke: Stroke) -> F64 {

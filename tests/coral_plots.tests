@@ -3,7 +3,7 @@
 import ../growfold { Growth, Outline, PlotSettings, Settings, Spot }
 import ../core/figures { circle }
 import ../core/plain { square }
-import ../core/plot_rules { expect_every_rule }
+import ../core/plot_rules { expect_every_rule, expect_thinned }
 import ../core/stack { Cutout }
 
 fn seedlings(spacing: i32, seed: u64) -> Growth {
@@ -37,8 +37,20 @@ test "the stack of a coral with a hole keeps every rule" {
   expect_every_rule(cutouts, settings, growth.plot(settings))
 }
 
+test "the stack of a coral is thinned by the rules, even by more than the gap" {
+  set_time_limit(120s)
+  var growth = seedlings(30, 1)
+  for _ in 0..40 { growth.tick(_ => 3.0) }
+
+  settings = PlotSettings { front: :oldest, shift_x: 3, shift_y: -6, gap: 2, pens: 3 }
+  full = growth.plot(settings)
+  for tolerance in [1, 5, 30, Int.max_value()] {
+    expect_thinned(full, tolerance, growth.plot(PlotSettings { ..settings, tolerance }))
+  }
+}
+
 test "asking for a plot changes nothing, and the same choices give the same plot" {
-  settings = PlotSettings { front: :oldest, shift_x: 5, gap: 3, pens: 2 }
+  settings = PlotSettings { front: :oldest, shift_x: 5, gap: 3, pens: 2, tolerance: each(0, 4) }
   var asked = seedlings(30, 7), unasked = seedlings(30, 7)
   for tick in 0..50 {
     if tick % 5 == 0 { expect asked.plot(settings) == asked.plot(settings) }
