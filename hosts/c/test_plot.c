@@ -132,8 +132,8 @@ static growfold_SpotSlice circle(Spot *spots, size_t count, int radius) {
   return (growfold_SpotSlice){spots, count};
 }
 
-static growfold_Growth seedling(void) {
-  growfold_Settings settings = {.spacing = 110, .seed = 1, .ticks_per_ring = TICKS_PER_RING};
+static growfold_Growth seedling(uint32_t ticks_per_ring) {
+  growfold_Settings settings = {.spacing = 110, .seed = 1, .ticks_per_ring = ticks_per_ring};
   growfold_GrowthOrBadSettings made = growfold_Growth_new(&settings);
   EXPECT(made.kind == growfold_GrowthOrBadSettings_ok);
   Spot spots[90];
@@ -150,7 +150,7 @@ static growfold_StrokeList plot_of(const growfold_Growth *growth, growfold_PlotS
 
 // The last ring is of the last tick, so this compares the outlines too.
 static void check_that_asking_changes_nothing(growfold_RingSlice unasked) {
-  growfold_Growth growth = seedling();
+  growfold_Growth growth = seedling(TICKS_PER_RING);
   for (int tick = 1; tick <= TICKS; tick++) {
     growfold_Growth_tick(&growth, steady_rate, NULL);
     if (tick % 100 != 0) continue;
@@ -172,11 +172,66 @@ static void check_that_asking_changes_nothing(growfold_RingSlice unasked) {
 
 static double seconds_since(clock_t start) { return (double)(clock() - start) / CLOCKS_PER_SEC; }
 
-int main(void) {
-  growfold_Growth growth = seedling();
+// This is exact, since the dish is small.
+static bool is_within(Spot spot, Spot from, Spot to, int64_t tolerance) {
+  int64_t dx = to.x - from.x, dy = to.y - from.y, px = spot.x - from.x, py = spot.y - from.y;
+  int64_t along = px * dx + py * dy, across = px * dy - py * dx, whole = dx * dx + dy * dy;
+  if (along <= 0 || along >= whole) return squared_distance(spot, along <= 0 ? from : to) <= tolerance * tolerance;
+  return across * across <= tolerance * tolerance * whole;
+}
+
+static void check_thinned_stroke(growfold_Stroke full, growfold_Stroke thin, int64_t tolerance) {
+  EXPECT(thin.pen == full.pen && thin.tick == full.tick && thin.loop_number == full.loop_number);
+  EXPECT(squared_distance(thin.spots.data[0], full.spots.data[0]) == 0);
+  size_t reached = 1;
+  for (size_t i = 1; i < full.spots.size; i++) {
+    EXPECT(reached < thin.spots.size);
+    EXPECT(is_within(full.spots.data[i], thin.spots.data[reached - 1], thin.spots.data[reached], tolerance));
+    reached += squared_distance(full.spots.data[i], thin.spots.data[reached]) == 0;
+  }
+  EXPECT(reached == thin.spots.size);
+}
+
+static void check_thinning(const growfold_Growth *growth, int64_t tolerance, size_t most_spots, double tick_seconds) {
+  growfold_PlotSettings settings = {.front = growfold_Front_oldest, .shift_x = 10, .shift_y = 40, .gap = GAP, .pens = PENS};
+  growfold_StrokeList full = plot_of(growth, settings);
+  settings.tolerance = tolerance;
   clock_t start = clock();
-  for (int tick = 0; tick < TICKS; tick++) growfold_Growth_tick(&growth, steady_rate, NULL);
-  double tick_seconds = seconds_since(start);
+  growfold_StrokeList thin = plot_of(growth, settings);
+  double plot_seconds = seconds_since(start);
+
+  EXPECT(thin.size == full.size);
+  size_t full_spots = 0, thin_spots = 0;
+  for (size_t i = 0; i < full.size; i++) {
+    check_thinned_stroke(full.data[i], thin.data[i], tolerance);
+    full_spots += full.data[i].spots.size, thin_spots += thin.data[i].spots.size;
+  }
+  printf("a tolerance of %d left %zu of %zu spots, in %.2f s\n", (int)tolerance, thin_spots, full_spots, plot_seconds);
+  EXPECT(thin_spots <= most_spots && plot_seconds < tick_seconds / 4);
+  growfold_drop_StrokeList(&thin);
+  growfold_drop_StrokeList(&full);
+}
+
+// Returns the seconds that it took.
+static double grow(growfold_Growth *growth) {
+  clock_t start = clock();
+  for (int tick = 0; tick < TICKS; tick++) growfold_Growth_tick(growth, steady_rate, NULL);
+  return seconds_since(start);
+}
+
+static void check_thinning_without_rings(void) {
+  growfold_Growth growth = seedling(0);
+  double tick_seconds = grow(&growth);
+  check_thinning(&growth, 8, 2900, tick_seconds);
+
+  // This is wider than the dish, so only the other folds hold a spot back.
+  check_thinning(&growth, 10000, 2900, tick_seconds);
+  growfold_drop_Growth(&growth);
+}
+
+int main(void) {
+  growfold_Growth growth = seedling(TICKS_PER_RING);
+  double tick_seconds = grow(&growth);
   growfold_RingSlice rings = growfold_Growth_rings(&growth);
   EXPECT(rings.size == LAYERS);
 
@@ -184,7 +239,7 @@ int main(void) {
     bool is_oldest_first = choice % 2, is_shifted = choice / 2;
     growfold_PlotSettings settings = {.front = is_oldest_first ? growfold_Front_oldest : growfold_Front_newest,
                                       .shift_x = 10 * is_shifted, .shift_y = 40 * is_shifted, .gap = GAP, .pens = PENS};
-    start = clock();
+    clock_t start = clock();
     growfold_StrokeList plot = plot_of(&growth, settings);
     double plot_seconds = seconds_since(start);
     printf("%zu strokes took %.2f s, after %.1f s of ticks\n", plot.size, plot_seconds, tick_seconds);
@@ -198,14 +253,18 @@ int main(void) {
   }
 
   // Every edge is within this gap of every other.
-  start = clock();
+  clock_t start = clock();
   growfold_StrokeList front_alone = plot_of(&growth, (growfold_PlotSettings){.gap = 1000000, .pens = PENS});
   EXPECT(front_alone.size == 1 && seconds_since(start) <= tick_seconds);
   growfold_drop_StrokeList(&front_alone);
 
   growfold_StrokeListOrBadPlot refused = growfold_Growth_plot(&growth, &(growfold_PlotSettings){.gap = GAP});
   EXPECT(refused.kind == growfold_StrokeListOrBadPlot_failed && refused.failed == growfold_BadPlot_too_few_pens);
+  refused = growfold_Growth_plot(&growth, &(growfold_PlotSettings){.gap = GAP, .pens = PENS, .tolerance = -1});
+  EXPECT(refused.kind == growfold_StrokeListOrBadPlot_failed && refused.failed == growfold_BadPlot_negative_tolerance);
 
+  check_thinning(&growth, 8, 11000, tick_seconds);
+  check_thinning_without_rings();
   check_that_asking_changes_nothing(rings);
   growfold_drop_Growth(&growth);
 }
