@@ -12,6 +12,7 @@ import ./core/segment_index { SegmentIndex }
 import ./core/sheet
 import ./core/stack { Cutout }
 import ./core/strokes
+import ./core/thinning { are_thinned }
 import ./core/vector { Vector }
 
 pub type Spot = geometry.Spot
@@ -378,13 +379,30 @@ export fn Growth.rings(self) -> [Ring] {
 export fn Growth.plot(self, settings: PlotSettings) -> List<Stroke> fails BadPlot uses nothing {
   claim if succeeds { are_untangled(result) }
 
+  // This passes the claims of `stack.plot` on to the proof below.
+  claim if succeeds { result == stack.plot(@cutouts(), settings) }
+
+  stack.plot(@cutouts(), settings)
+}
+
+// Whatever the tolerance, a plot has the full plot's strokes, and passes near all of their spots.
+pub proof fn a_tolerance_only_thins(growth: Growth, settings: PlotSettings) {
+  require settings.tolerance > 0
+
+  claim if growth.plot(PlotSettings { ..settings, tolerance: 0 }) returns full
+      and growth.plot(settings) returns drawn {
+    are_thinned(drawn, full, settings.tolerance)
+  }
+}
+
+fn Growth.cutouts(self) -> List<Cutout> {
   var cutouts = List<Cutout>()
   for ring in @kept_rings {
     if ring.tick != @ticks { cutouts.push(cutout_of(ring.tick, ring.outlines)) }
   }
 
   cutouts.push(cutout_of(@ticks, @outlines()))
-  stack.plot(cutouts, settings)
+  cutouts
 }
 
 fn cutout_of(tick: Size, outlines: [Outline]) -> Cutout {

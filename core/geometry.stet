@@ -1,6 +1,6 @@
 // Exact geometry on the integer drawing grid. No answer here is rounded, and nothing overflows.
 
-part proofs/rays
+part proofs/rays, proofs/reach
 
 // A place on the drawing grid.
 pub data Spot { x: i32, y: i32 }
@@ -96,6 +96,10 @@ fn Segment.passes_closer_than(self, spot: Spot, gap: Int) -> Bool {
 
 // Whether some point of the segment is at most `reach` from the spot.
 pub fn Segment.passes_within(self, spot: Spot, reach: Int) -> Bool {
+  claim if result { is_within(spot, self, reach) } by {
+    the_nearest_point_is_within(spot, self, reach, @squared_distance_to(spot, :ceiling))
+  }
+
   @squared_distance_to(spot, :ceiling) <= i128(reach) * reach
 }
 
@@ -198,6 +202,23 @@ pub spec fn share_just_their_joint(first: Segment, second: Segment) -> Bool {
   every at: Meeting {
     if is_shared(first, second, at) { at.s == at.whole and at.t == 0 }
   }
+}
+
+// The point that's `part / whole` of the way along a segment.
+spec data Share { part: Int, whole: Int }
+
+// Some point of the segment is at most `reach` from the spot. This calls none of the code either.
+pub spec fn is_within(spot: Spot, segment: Segment, reach: Int) -> Bool {
+  opaque
+  any at: Share { is_within_at(spot, segment, reach, at) }
+}
+
+spec fn is_within_at(spot: Spot, segment: Segment, reach: Int, at: Share) -> Bool {
+  dx = scaled(segment.from.x, segment.to.x, at.part, at.whole) - spot.x * at.whole
+  dy = scaled(segment.from.y, segment.to.y, at.part, at.whole) - spot.y * at.whole
+  at.whole > 0
+    and 0 <= at.part <= at.whole
+    and dx * dx + dy * dy <= reach * reach * at.whole * at.whole
 }
 
 pub proof fn meet_misses_nothing(a: Segment, b: Segment) {

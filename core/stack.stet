@@ -6,7 +6,7 @@ import ./geometry { Segment, Spot }
 import ./plot_check { are_untangled, check_untangled }
 import ./route
 import ./strokes { Stroke }
-import ./thinning { thin }
+import ./thinning { are_thinned, thin }
 
 // Which layer is in front of all the others.
 pub type Front = newest | oldest
@@ -40,22 +40,43 @@ pub data Cutout { tick: Size, polygons: List<List<Spot>> }
 // The cutouts are given oldest first.
 pub fn plot(take cutouts: List<Cutout>, settings: PlotSettings) -> List<Stroke> fails BadPlot {
   claim if succeeds { are_untangled(result) }
+  claim if succeeds {
+    stacked(old cutouts, settings.unthinned()) returns moved
+      and if settings.tolerance == 0 {
+        result == full_plot(moved, settings.unthinned())
+      } else {
+        are_thinned(result, full_plot(moved, settings.unthinned()), settings.tolerance)
+      }
+  }
 
-  if settings.gap < 1 { fail :gap_too_small }
-  if settings.pens < 1 { fail :too_few_pens }
-  if settings.shortest_stroke < 0 { fail :negative_shortest_stroke }
-
-  if settings.front is :newest { cutouts.reverse() }
-  for depth in 0..cutouts.size { cutouts[depth].shift(depth, settings) }
+  layers = stacked(cutouts, settings.unthinned())
   if settings.tolerance < 0 { fail :negative_tolerance }
+  full = full_plot(layers, settings.unthinned())
 
-  full = route.nearest_first(visible_strokes(cutouts, settings))
   drawn = if settings.tolerance == 0 { full } else { thin(full, settings.tolerance) }
   if not check_untangled(drawn) {
     panic("the gap, the cutter and the thinner keep strokes apart")
   }
 
   drawn
+}
+
+// The steps before thinning get these, so the tolerance can't affect hiding, crumbs, pens or order.
+fn PlotSettings.unthinned(self) -> PlotSettings { PlotSettings { ..self, tolerance: 0 } }
+
+// Puts the cutouts in order from the front, and moves them.
+fn stacked(take cutouts: List<Cutout>, settings: PlotSettings) -> List<Cutout> fails BadPlot {
+  if settings.gap < 1 { fail :gap_too_small }
+  if settings.pens < 1 { fail :too_few_pens }
+  if settings.shortest_stroke < 0 { fail :negative_shortest_stroke }
+
+  if settings.front is :newest { cutouts.reverse() }
+  for depth in 0..cutouts.size { cutouts[depth].shift(depth, settings) }
+  cutouts
+}
+
+fn full_plot(layers: [Cutout], settings: PlotSettings) -> List<Stroke> {
+  route.nearest_first(visible_strokes(layers, settings))
 }
 
 // The layers are given from the front, and have been moved.

@@ -1,18 +1,38 @@
 // Drops the spots of a plot that make no bend worth drawing, without letting its strokes touch.
 
-import ./chain { Chain }
+import ./chain { Chain, is_thinned }
 import ./geometry { Segment, clash }
 import ./segment_index { Search, SegmentIndex }
 import ./strokes { Stroke }
 
+// The same strokes in the same order, each of which has only been thinned.
+pub spec fn are_thinned(strokes: [Stroke], full: [Stroke], tolerance: Int) -> Bool {
+  strokes.size == full.size and every n, stroke in strokes {
+    stroke.pen == full[n].pen
+      and stroke.tick == full[n].tick
+      and stroke.loop_number == full[n].loop_number
+      and is_thinned(stroke.spots, full[n].spots, tolerance)
+  }
+}
+
 // The strokes mustn't touch themselves or each other.
 pub fn thin(strokes: [Stroke], tolerance: Int) -> List<Stroke> {
+  claim are_thinned(result, strokes, tolerance)
+
   var chains = strokes.map(stroke => Chain(stroke.spots, tolerance))
   var thinner = Thinner(strokes)
   while not thinner.due.is_empty() {
+    invariant chains.size == strokes.size and every n, chain in chains {
+      chain.spots == strokes[n].spots and chain.tolerance == tolerance
+    }
+
     // A spot whose neighbor has just gone waits for the next round. So a long straight run is
     // halved in each, and isn't measured again for every spot that it loses.
     for id in replace(edit thinner.due, Set()) {
+      invariant chains.size == strokes.size and every n, chain in chains {
+        chain.spots == strokes[n].spots and chain.tolerance == tolerance
+      }
+
       if thinner.due.has(id) { continue }
       thinner.try_to_drop(id, edit chains[thinner.places[id].stroke])
     }
