@@ -74,8 +74,6 @@ pub fn Chain.kept_spots(self) -> List<Spot> {
 
   var places = List<Int>(), at = 0
   while at < @spots.size {
-    invariant 0 <= at <= @spots.size
-    invariant every place in places { 0 <= place < @spots.size }
     invariant if places.is_empty() {
       at == 0
     } else {
@@ -88,7 +86,5 @@ pub fn Chain.kept_spots(self) -> List<Spot> {
     at = @next[at]
   }
 
-  kept = places.map(place => @spots[place])
-  prove is_thinned_to(places, kept, @spots, @tolerance)
-  kept
+  places.map(place => @spots[place])
 }

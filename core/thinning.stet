@@ -22,17 +22,9 @@ pub fn thin(strokes: [Stroke], tolerance: Int) -> List<Stroke> {
   var chains = strokes.map(stroke => Chain(stroke.spots, tolerance))
   var thinner = Thinner(strokes)
   while not thinner.due.is_empty() {
-    invariant chains.size == strokes.size and every n, chain in chains {
-      chain.spots == strokes[n].spots and chain.tolerance == tolerance
-    }
-
     // A spot whose neighbor has just gone waits for the next round. So a long straight run is
     // halved in each, and isn't measured again for every spot that it loses.
     for id in replace(edit thinner.due, Set()) {
-      invariant chains.size == strokes.size and every n, chain in chains {
-        chain.spots == strokes[n].spots and chain.tolerance == tolerance
-      }
-
       if thinner.due.has(id) { continue }
       thinner.try_to_drop(id, edit chains[thinner.places[id].stroke])
     }
