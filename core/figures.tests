@@ -24,7 +24,15 @@ fn spot_toward(turns: F64, radius: F64) -> Spot {
 }
 
 pub fn circle(count: Size, radius: F64 = 1000.0) -> List<Spot> {
-  List.filled_by(count, i => spot_toward(F64(i) / F64(count), radius))
+  round_shape(count, (_, _) => radius)
+}
+
+// The points are at even angles. `radius_at` is given each one's number and angle.
+pub fn round_shape(count: Size, radius_at: fn(Int, F64) -> F64) -> List<Spot> {
+  List.filled_by(count, i => {
+    turns = F64(i) / F64(count)
+    spot_toward(turns, radius_at(i, tau * turns))
+  })
 }
 
 pub const star: List<Spot> = plain.spots([
