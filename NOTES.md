@@ -21,8 +21,9 @@
 8. A shape that has room, and that I don't ask to grow, stays the shape that I drew. For any number
    of ticks, its outline and its starting points stay within one spacing of each other's line, and
    it gets at most 5% longer.
-9. A line with room grows no faster than my rate says, however many points I drew it with. At a rate
-   of r, that's r% a tick, compounded from the loop's start, with 5% on top of the total.
+9. A line with room grows no faster than my rate says, whatever its shape and however finely I drew
+   it. At a rate of r, that's r% a tick, compounded from the loop's start, with 5% on top of the
+   total. That holds at every tick.
 10. Where just part of a loop grows, the rest doesn't lengthen or fold of its own accord.
 11. A loop doesn't travel by itself. If I never ask it to grow, it only moves to get clear of a
     line that crowds it, and that includes another part of itself. The exception is a slow creep

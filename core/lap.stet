@@ -7,6 +7,9 @@ import ./vector { Vector }
 // A fold is too tight if the way across it is less than this share of the way around.
 const tightest_fold = 0.8
 
+// A line whose edges are this many reaches long can push a fold open without being stretched.
+const sturdy_edge = 0.25
+
 // A drawn detour that's no longer than this many reaches is just a corner, whatever its shape.
 const longest_corner = 3.0
 
@@ -68,10 +71,12 @@ pub fn Lap.wanted_gap(self, point: Body, edge: Body, fraction: F64, gap: F64, re
   laps = ((there.length - here.length) / whole.length).round()
   length = (there.length - here.length - laps * whole.length).abs()
   rest_length = (there.rest_length - here.rest_length - laps * whole.rest_length).abs()
+  edge_count = (F64(edge.place - point.place) + fraction - laps * F64(@marks.size - 1)).abs()
 
   // A squeezed line spreads out until it has its rest length, which is what makes it fold.
   spread_gap = min(reach, gap * rest_length / length)
-  fold_gap = min(reach, tightest_fold * rest_length)
+  open_gap = min(reach, tightest_fold * rest_length)
+  fold_gap = min(open_gap, gap + sturdiness(rest_length / edge_count, reach) * (open_gap - gap))
   memory = max(here.memory, there.memory)
   if memory == 0.0 { return max(spread_gap, fold_gap) }
 
@@ -81,6 +86,13 @@ pub fn Lap.wanted_gap(self, point: Body, edge: Body, fraction: F64, gap: F64, re
   if not runs_on(rest_length, drawn_gap, pocket, reach) { return reach }
 
   max(spread_gap, fold_gap + memory * (min(reach, drawn_gap - rounding) - fold_gap))
+}
+
+// How much of the push that opens a fold a line can bear, from 0 to 1. With edges of half the
+// length, it has twice as many points to be pushed and twice as many springs to give, so it would
+// stretch four times as far. Its joints are limper too.
+fn sturdiness(edge_length: F64, reach: F64) -> F64 {
+  min(1.0, edge_length / (sturdy_edge * reach)).powi(3)
 }
 
 // Whether a stretch of line just runs on, straight or round a corner, given the gap between its
