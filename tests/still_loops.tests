@@ -1,7 +1,7 @@
 // How far a cramped loop may move when it's never asked to grow.
 
 import ../growfold { Growth, Settings, Spot }
-import ../core/figures { distance_to_side, furthest_from }
+import ../core/figures { distance_to_side, furthest_from, spot_near }
 import ../core/plain { sides, spots }
 
 // Some loops, and the lines that they began on.
@@ -79,4 +79,22 @@ test "a loop gets clear of a boundary that's beside it or inside it, and doesn't
   scene.add(start)
   scene.expect_to_stay(8000)
   expect gap_between(scene.polygon(0), wall) > 55.0
+}
+
+// An arc of a circle, out along one radius and back along a smaller one.
+fn letter_c(radius: F64, thickness: F64, degrees: F64, edges: Size) -> List<Spot> {
+  angles = List.filled_by(edges + 1, at => (degrees * F64(at) / F64(edges)).to_radians())
+  inner = radius - thickness
+  angles.map(a => spot_near(radius * a.cos(), radius * a.sin()))
+    + angles.reversed().map(a => spot_near(inner * a.cos(), inner * a.sin()))
+}
+
+test "a thin letter C thickens, and doesn't uncurl" {
+  set_time_limit(120s)
+  var scene = Scene(seed: u64(each(1..=5)))
+  scene.add(letter_c(1200.0, 20.0, 300.0, 15))
+  scene.expect_to_stay(8000)
+
+  letter = scene.polygon(0)
+  expect gap_between(letter[6..10], letter[22..26]) > 80.0
 }
