@@ -1,7 +1,8 @@
 // How far a cramped loop may move when it's never asked to grow.
 
+import random
 import ../growfold { Growth, Settings, Spot }
-import ../core/figures { distance_to_side, furthest_from, spot_near }
+import ../core/figures { Grain, distance_to_side, furthest_from, spot_near, traced }
 import ../core/plain { sides, spots }
 
 // Some loops, and the lines that they began on.
@@ -97,4 +98,61 @@ test "a thin letter C thickens, and doesn't uncurl" {
 
   letter = scene.polygon(0)
   expect gap_between(letter[6..10], letter[22..26]) > 80.0
+}
+
+// Some spots that are scattered over a long, thin box.
+fn sliver(count: Size, spacing: F64, edit rng: random.Rng) -> List<Spot> {
+  List.filled_by(count, _ => spot_near(spacing * 24.0 * rng.float(), spacing * 1.5 * rng.float()))
+}
+
+// Few of these would travel, so each run tries many.
+test "any thin loops stay within five spacings, with a boundary or without" (
+  grain: Grain,
+  seed: u64,
+) {
+  set_time_limit(120s)
+  var rng = random.new(seed)
+  for _ in 0..10 {
+    var scene = Scene(grain.spacing, seed)
+    if rng.chance(0.5) {
+      scene.growth.add_boundary(sliver(2, scene.spacing, edit rng), false)
+    }
+
+    count = rng.between(1, 3)
+    for _ in 0..100 {
+      scene.add(sliver(rng.between(3, 7), scene.spacing, edit rng)) catch _ { continue }
+      if scene.starts.size == count { break }
+    }
+
+    scene.expect_to_stay(2000, stride: 50)
+  }
+}
+
+test "any thin letter C stays within five spacings" (grain: Grain, seed: u64) {
+  set_time_limit(120s)
+  var rng = random.new(seed), scene = Scene(grain.spacing, seed)
+  radius = scene.spacing * (5.0 + 15.0 * rng.float())
+  thickness = max(2.0, scene.spacing * (0.1 + 0.6 * rng.float()))
+  scene.add(letter_c(radius, thickness, 240.0 + 100.0 * rng.float(), rng.between(8, 20)))
+  scene.expect_to_stay(8000, stride: 200)
+}
+
+// The outer bars can't get clear without passing the limit. Where they're finely drawn, points that
+// began far apart are squeezed together, and some are removed.
+test "a tight stack of bars stays within five spacings, though it needs more room" (
+  grain: Grain,
+  is_fine: Bool,
+  seed: u64,
+) {
+  set_time_limit(120s)
+  var rng = random.new(seed), scene = Scene(grain.spacing, seed)
+  width = i32(rng.between(2 * grain.spacing, 4 * grain.spacing))
+  gap = max(1, grain.spacing / i32(rng.between(4, 7)))
+  step = scene.spacing * if is_fine { 0.13 } else { 9.0 }
+  for bar in 0..i32(rng.between(8, 12)) {
+    (top, bottom) = (2 * bar * gap, (2 * bar + 1) * gap)
+    scene.add(traced(spots([(0, top), (width, top), (width, bottom), (0, bottom)]), () => step))
+  }
+
+  scene.expect_to_stay(300, stride: 50)
 }
