@@ -1,5 +1,6 @@
 // What the forces need to know about a point, and about the edge that starts there.
 
+import math { pi, tau }
 import ./vector { Vector }
 
 // These were chosen by eye. With much less squeeze, a smooth line is slow to start folding.
@@ -115,7 +116,20 @@ fn Body.scale_edge(edit self, factor: F64) {
 // The angle by which the line turns here, beyond what it remembers of the turn that was drawn.
 pub fn Body.bend(self, previous: Body, next: Body) -> F64 {
   angle = turn(previous.position, @position, next.position)
-  if @memory > 0.0 { angle - @memory * turn(previous.drawn, @drawn, next.drawn) } else { angle }
+  if @memory == 0.0 { return angle }
+  angle - @memory * same_way_as(angle, turn(previous.drawn, @drawn, next.drawn))
+}
+
+// A hairpin's sides only have to slip past each other for its turn to jump from 179° left to 179°
+// right. This counts such a turn the same way round as the reference, so here as 181° left.
+fn same_way_as(reference: F64, angle: F64) -> F64 {
+  if angle - reference > 1.5 * pi {
+    angle - tau
+  } else if reference - angle > 1.5 * pi {
+    angle + tau
+  } else {
+    angle
+  }
 }
 
 fn turn(from: Vector, via: Vector, to: Vector) -> F64 {

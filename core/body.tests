@@ -13,3 +13,9 @@ test "splitting an edge shares out its withheld growth, and joining it adds that
   body.join(added, next)
   expect (body.rest_length, body.withheld_length) == (100.0, 20.0)
 }
+
+test "a drawn hairpin is hardly bent when its sides slip past each other" {
+  side = each(-1.0, 1.0)
+  next = Body { ..body_at(0.0, 100.0), position: Vector { y: side }, drawn: Vector { y: -side } }
+  expect body_at(100.0, 100.0).bend(body_at(0.0, 100.0), next).abs() < 0.03
+}
