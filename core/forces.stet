@@ -81,7 +81,7 @@ fn add_forces(
   moments = ids.map(id => bending_moment(loops, bodies, id, scale))
   for at, id in ids {
     next = (at + 1) % ids.size
-    pull = edge_pull(bodies[id], bodies[ids[next]], moments[at] - moments[next])
+    pull = edge_pull(bodies[id], bodies[ids[next]], moments[at] - moments[next], scale)
     bodies[id].feel(pull)
     bodies[ids[next]].feel(pull.times(-1.0))
     meet_crowd(loops, edit bodies, lap, id, scale, edit search)
@@ -106,13 +106,21 @@ fn bending_moment(loops: Loops, bodies: [Body], id: Size, scale: Scale) -> F64 {
 // The force of an edge on its first point. Its second point feels the opposite. The edge springs
 // toward its rest length, and is turned by the moments at its ends. These are the forces of a real
 // wire, which only loses energy. With any others, some unevenly drawn shapes crawl away.
-fn edge_pull(from: Body, to: Body, moment: F64) -> Vector {
+fn edge_pull(from: Body, to: Body, moment: F64, scale: Scale) -> Vector {
   // Neighbors are drawn at different spots, so the length is never zero.
   offset = to.position.minus(from.position)
   length = offset.length()
   direction = offset.times(1.0 / length)
-  spring = direction.times(springiness * (length - from.rest_length))
+  spring = direction.times(tension(length, from.rest_length, scale))
   spring.plus(direction.perpendicular().times(moment / length))
+}
+
+// A long edge gives a little, as the same line would if it had more points. Otherwise a curved
+// stroke could only thicken by uncurling. Past a reach it's as firm as any, so it can hold a coral.
+fn tension(length: F64, rest_length: F64, scale: Scale) -> F64 {
+  stretch = length - rest_length
+  give = stretch.clamp(-scale.reach, scale.reach) * max(0.0, 1.0 - scale.reach / rest_length)
+  springiness * (stretch - give)
 }
 
 // Pushes a point and the lines within its reach apart, and sets its crowding. That leaves out its

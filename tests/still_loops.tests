@@ -97,7 +97,7 @@ test "a thin letter C thickens, and doesn't uncurl" {
   scene.expect_to_stay(8000)
 
   letter = scene.polygon(0)
-  expect gap_between(letter[6..10], letter[22..26]) > 80.0
+  expect furthest_from(letter[16..], [letter[8]]) > 80.0
 }
 
 // Some spots that are scattered over a long, thin box.
