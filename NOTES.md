@@ -1,6 +1,10 @@
 # Notes
 
 ## Open questions
+- **Does the limit of five spacings hold against a coral?** It's taken that it doesn't, since a still
+  loop isn't pinned, and a coral has always been able to push or stretch one. So a loop has no limit
+  while a growing one is pushing it, directly or through other loops, and its five spacings then
+  count from where that leaves it.
 - **May thinning make strokes cross or touch?** It's taken that it may not. "No spot is left to spare"
   clashes with rule 12 wherever dropping a spot would make a stroke meet itself or another, and there
   the spot is kept. So at any tolerance, a whole outline is still at least a triangle. Spots are tried
@@ -26,8 +30,9 @@
    total. That holds at every tick.
 10. Where just part of a loop grows, the rest doesn't lengthen or fold of its own accord.
 11. A loop doesn't travel by itself. If I never ask it to grow, it only moves to get clear of a
-    line that crowds it, and that includes another part of itself. The exception is a slow creep
-    in a few cramped shapes, whose limit README.md gives.
+    line that crowds it, and that includes another part of itself. A few cramped shapes creep on
+    from there. But unless growth pushes it, its outline and its starting points stay within five
+    spacings of each other's line, for any number of ticks, even if that leaves it crowded.
 12. No stroke of a plot crosses or touches itself or another, on the integer grid, except that a
     whole outline ends where it began. That holds at any tolerance.
 13. Asking for a plot changes nothing, and the same drawing and choices give the same plot.
@@ -53,7 +58,9 @@ rate of 1. Longer growth can push it further.
   any rate above zero then releases all of it.
 - Of two neighbors that are too close, the younger is removed. For a starting point that's under an
   eighth of the spacing, or under 2 grid units, which thins a finely drawn loop on its first tick.
-  For any other point it's under a sixteenth.
+  For any other point it's under a sixteenth. It stays if the older one is outside its 4½ spacings.
+- A point that remembers its drawn shape stays within 4½ spacings of where it was drawn, or of where
+  it was when its loop last grew or was pushed by growth.
 - An outline begins at its loop's first point. That's its oldest, so it's never removed.
 - An edge splits at most once in a tick. A starting edge that's longer than half the spacing splits
   at any rate above zero, however small, and a shorter one once it has grown by 60%. Any other edge

@@ -138,7 +138,13 @@ export fn Growth.add_loop(edit self, spots: [Spot]) -> Size fails Refusal {
   @loops.add_loop(corners)
   for at, corner in corners {
     (position, next) = (Vector.at(corner), Vector.at(corners[(at + 1) % corners.size]))
-    @bodies.push(Body { position, rest_length: position.distance_to(next), drawn: position })
+    @bodies.push(Body {
+      position,
+      rest_length: position.distance_to(next),
+      drawn: position,
+      tether: @scale.tether_at(position),
+    })
+
     @ancestries.push(Ancestry {
       born: @ticks,
       parents: none,
@@ -274,9 +280,19 @@ fn Growth.advance(edit self, id: Size) {
 fn Growth.prune(edit self, id: Size) {
   node = @loops.nodes[id]
   shortest = if @is_starting_point(id) { @scale.shortest_edge } else { @scale.shortest_new_edge }
-  is_squeezed = (node.previous < id and @length_after(node.previous) < shortest)
-    or (node.next < id and @length_after(id) < shortest)
-  if is_squeezed and @loops.remove(id) {
+  older = if node.previous < id and @length_after(node.previous) < shortest {
+    node.previous
+  } else if node.next < id and @length_after(id) < shortest {
+    node.next
+  } else {
+    return
+  }
+
+  // The older one then stands for both, so it has to stay near where each of them belongs.
+  tether =
+    @bodies[older].tether.within_both(@bodies[id].tether, @bodies[older].position) else return
+  if @loops.remove(id) {
+    @bodies[older].tether = tether
     @bodies[node.previous].join(@bodies[id], @bodies[node.next])
   }
 }

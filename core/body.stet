@@ -1,6 +1,7 @@
 // What the forces need to know about a point, and about the edge that starts there.
 
 import math { pi, tau }
+import ./tether { Tether }
 import ./vector { Vector }
 
 // These were chosen by eye. With much less squeeze, a smooth line is slow to start folding.
@@ -36,6 +37,8 @@ pub data Body {
   drawn: Vector,
   // How much it still holds to the starting line's shape. Growth takes this from 1 down to 0.
   memory: F64 = 1.0,
+  // How far it may stray from where it was drawn, or from where growth last left it.
+  tether: Tether,
   // Its position in its loop's latest Lap.
   place: Size = 0,
 }
@@ -94,6 +97,7 @@ pub fn Body.split(edit self, position: Vector, next: Body) -> Body {
   before = @position.distance_to(position)
   share = before / (before + position.distance_to(next.position))
   var added = Body { ..self, position, drawn: @drawn.toward(next.drawn, share) }
+  added.tether.post = position
   added.scale_edge(1.0 - share)
   @scale_edge(share)
   added

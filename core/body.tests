@@ -1,5 +1,6 @@
 fn body_at(x: F64, rest_length: F64) -> Body {
-  Body { position: Vector { x }, rest_length, drawn: Vector { x } }
+  position = Vector { x }
+  Body { position, rest_length, drawn: position, tether: Tether { post: position, length: 500.0 } }
 }
 
 // A crowded edge can split, and any edge can be joined, before its withheld growth is released.

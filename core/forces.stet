@@ -3,11 +3,13 @@
 //
 // Every force between outlines has an equal and opposite one, or a loop could push itself along.
 
+import graph { UnionFind }
 import ./body { Body }
 import ./geometry { Bounds, Segment, Spot }
 import ./lap { Lap }
 import ./loops { Loops }
 import ./segment_index { Search }
+import ./tether { Tether }
 import ./vector { Vector }
 
 // These were chosen by eye. Much more spring or stiffness makes a line shake.
@@ -35,6 +37,8 @@ pub data Scale {
   longest_step: F64,
   // A joint gets stiffer with the length of its edges, up to this.
   longest_lever: F64,
+  // The furthest that a point of a drawn shape goes, unless growth takes it there.
+  longest_drift: F64,
 }
 
 pub fn Scale.new(spacing: F64) -> Scale {
@@ -47,8 +51,11 @@ pub fn Scale.new(spacing: F64) -> Scale {
     shortest_new_edge: spacing / 16.0,
     longest_step: spacing / 8.0,
     longest_lever: spacing / 3.0,
+    longest_drift: spacing * 4.5,
   }
 }
+
+pub fn Scale.tether_at(self, post: Vector) -> Tether { Tether { post, length: @longest_drift } }
 
 // How much a segment of this length counts for in a push. A short one counts for less, so that a
 // line doesn't push many times harder for being finely divided.
@@ -56,16 +63,36 @@ fn Scale.weight(self, length: F64) -> F64 { min(length, @longest_edge) / @reach 
 
 // Sets the velocity and the crowding of each point. `ids` are those of every loop.
 pub fn accelerate(loops: Loops, ids: [Size], scale: Scale, edit bodies: [Body]) {
-  var search = Search.new()
+  // A huddle is some loops that push each other, directly or through others.
+  var search = Search.new(), huddles = UnionFind.new()
   for loop_number in 0..loops.starts.size {
-    add_forces(loops, loop_number, scale, edit bodies, edit search)
+    add_forces(loops, loop_number, scale, edit bodies, edit search, edit huddles)
   }
 
+  is_stirred = stirred_by_growth(loops, ids, bodies, huddles)
   for id in ids {
     edit body = bodies[id]
+
+    // Growth may take a point anywhere, and so may the relaxing of a line that has grown.
+    if is_stirred[loops.nodes[id].loop_number] or body.memory == 0.0 {
+      body.tether = scale.tether_at(body.position)
+    }
+
     velocity = body.velocity.times(momentum).plus(body.take_acceleration())
-    body.velocity = velocity.times(min(1.0, scale.longest_step / velocity.length()))
+    step = velocity.times(min(1.0, scale.longest_step / velocity.length()))
+    body.velocity = body.tether.rein_in(body.position, step)
   }
+}
+
+// For each loop, whether any edge in its huddle is growing.
+fn stirred_by_growth(loops: Loops, ids: [Size], bodies: [Body], huddles: UnionFind) -> List<Bool> {
+  huddle_of = huddles.labels(loops.starts.size)
+  var has_growth = List.filled(loops.starts.size, false)
+  for id in ids {
+    if bodies[id].is_growing { has_growth[huddle_of[loops.nodes[id].loop_number]] = true }
+  }
+
+  huddle_of.map(huddle => has_growth[huddle])
 }
 
 // Adds the forces along a loop's wire, and those between its points and the lines around them.
@@ -75,6 +102,7 @@ fn add_forces(
   scale: Scale,
   edit bodies: [Body],
   edit search: Search,
+  edit huddles: UnionFind,
 ) {
   ids = loops.walk(loop_number)
   lap = Lap.measure(ids, edit bodies)
@@ -84,7 +112,7 @@ fn add_forces(
     pull = edge_pull(bodies[id], bodies[ids[next]], moments[at] - moments[next], scale)
     bodies[id].feel(pull)
     bodies[ids[next]].feel(pull.times(-1.0))
-    meet_crowd(loops, edit bodies, lap, id, scale, edit search)
+    meet_crowd(loops, edit bodies, lap, id, scale, edit search, edit huddles)
     meet_wall_ends(loops, edit bodies, id, scale, edit search)
   }
 }
@@ -132,6 +160,7 @@ fn meet_crowd(
   id: Size,
   scale: Scale,
   edit search: Search,
+  edit huddles: UnionFind,
 ) {
   node = loops.nodes[id]
   area = around(node.spot, scale.reach)
@@ -149,6 +178,7 @@ fn meet_crowd(
     wanted_gap = if other.loop_number == node.loop_number {
       lap.wanted_gap(bodies[id], bodies[edge.id], near.fraction, near.gap, scale.reach)
     } else {
+      _ = huddles.union(node.loop_number, other.loop_number)
       scale.reach
     }
 

@@ -2,8 +2,8 @@
 
 import random
 import ../growfold { Growth, Settings, Spot }
-import ../core/figures { Grain, distance_to_side, furthest_from, spot_near, traced }
-import ../core/plain { sides, spots }
+import ../core/figures { Grain, circle, distance_to_side, furthest_from, spot_near, traced }
+import ../core/plain { sides, spots, square }
 
 // Some loops, and the lines that they began on.
 type Scene { growth: Growth, spacing: F64, starts: List<List<Spot>> = [] }
@@ -155,4 +155,46 @@ test "a tight stack of bars stays within five spacings, though it needs more roo
   }
 
   scene.expect_to_stay(300, stride: 50)
+}
+
+// It would have to turn by nearly ten spacings to get right clear of the wall.
+fn triangle_around_a_wall() -> Scene {
+  var scene = Scene()
+  scene.growth.add_boundary(spots([(-370, -450), (-50, 70)]), false)
+  scene.add(spots([(240, 30), (-360, -490), (-1350, 470)]))
+  scene
+}
+
+test "growth elsewhere doesn't let a cramped loop travel" {
+  set_time_limit(120s)
+  var scene = triangle_around_a_wall()
+  scene.growth.add_boundary(square(5000, 0, 500), true)
+  scene.add(square(5200, 200, 100))
+  for _ in 0..2000 {
+    scene.growth.tick(spot => if spot.x > 5000 { 1.5 } else { 0.0 })
+  }
+
+  expect scene.moved(0) <= 5.0 and scene.polygon(1).size > 20
+}
+
+// The coral is in a corridor, and only touches the nearer of the two squares that block it.
+test "growth pushes still loops as far as it needs" {
+  set_time_limit(120s)
+  var scene = Scene()
+  scene.growth.add_boundary(spots([(9000, -400), (-400, -400), (-400, 400), (9000, 400)]), false)
+  scene.add(circle(12, 200.0))
+  for x in [i32(400), 1100] { scene.add(square(x, -280, 560)) }
+  for _ in 0..1500 {
+    front = scene.polygon(1).min_by(spot => spot.x) else panic("a loop has spots")
+    scene.growth.tick(spot => if spot.x < front.x - 10 { 3.0 } else { 0.0 })
+  }
+
+  expect scene.moved(1) > 7.0 and scene.moved(2) > 7.0
+}
+
+test "a cramped loop that was once asked to grow a little doesn't travel either" {
+  set_time_limit(120s)
+  var scene = triangle_around_a_wall()
+  scene.growth.tick(_ => 0.01)
+  scene.expect_to_stay(8000, stride: 100)
 }
