@@ -1,7 +1,9 @@
 // A circle in a round dish has to fold until the dish is full.
 
+import math { pi }
+import random
 import ../growfold { Growth, Settings, Spot }
-import ../core/figures { circle, perimeter }
+import ../core/figures { Grain, circle, perimeter, spot_near }
 
 fn planted(dish: [Spot], start: [Spot], spacing: i32, seed: u64) -> Growth {
   var growth = Growth(Settings { spacing, seed })
@@ -29,4 +31,60 @@ test "a circle fills a small dish, whether it begins near the wall or not" {
 
   var growth = planted(dish, start, 110, u64(each(1..=5)))
   expect_to_reach(edit growth, length, rate)
+}
+
+type Start = anywhere | centered | against_the_wall | speck_near_the_wall
+
+// A circle of this kind that fits within a radius.
+fn Start.circle_within(self, room: F64, spacing: F64, edit rng: random.Rng) -> List<Spot> {
+  radius = match self {
+    :anywhere | :centered => max(1.0, room * rng.float())
+    :against_the_wall => room
+    :speck_near_the_wall => 1.0 + spacing / 16.0 * rng.float()
+  }
+
+  offset = match self {
+    :anywhere => (room - radius) * rng.float()
+    :centered | :against_the_wall => 0.0
+    :speck_near_the_wall => room - radius - spacing * rng.float()
+  }
+
+  shift = spot_near(offset, 0.0).x
+  circle(count_between(4.0, 400.0, edit rng), radius)
+    .map(spot => Spot { ..spot, x: spot.x + shift })
+}
+
+// Small counts are as likely as large ones.
+fn count_between(low: F64, high: F64, edit rng: random.Rng) -> Size {
+  (low * (high / low).pow(rng.float())).to_int() else panic("a count is finite")
+}
+
+// Most of the dishes are close to the smallest, and most of the rates are close to the slowest.
+test "any circle fills a round dish of four spacings or more, and settles" (
+  grain: Grain,
+  start: Start,
+  seed: u64,
+) {
+  set_time_limit(120s)
+  var rng = random.new(seed)
+  spacing = F64(grain.spacing)
+  (radius, sides) =
+    (spacing * (4.0 + 4.0 * rng.float().powi(4)), count_between(24.0, 4000.0, edit rng))
+  rate = 0.5 + 2.5 * rng.float().powi(2)
+
+  var growth = Growth(Settings { spacing: grain.spacing, seed })
+  growth.add_boundary(circle(sides, radius), true)
+
+  // Rounding to the grid can make a circle touch itself or the wall.
+  var room = radius * (pi / F64(sides)).cos() - 1.0
+  while growth.outlines().is_empty() {
+    _ = growth.add_loop(start.circle_within(room, spacing, edit rng)) catch _ { 0 }
+    room -= 0.1
+  }
+
+  // Lines that are a spacing apart, and half of one from the wall, would be this long.
+  full = pi * (radius - spacing / 2.0).powi(2) / spacing
+  expect_to_reach(edit growth, 0.8 * full, rate)
+  settled = length_after(edit growth, 1000, rate)
+  expect length_after(edit growth, 200, rate) < 1.03 * settled
 }
