@@ -39,6 +39,8 @@
 14. Every spot of the full plot is within the tolerance of its thinned stroke.
 15. Whatever the tolerance, I get the same strokes in the same order, with the same ends, pens, ticks
     and loops.
+16. A round dish with a radius of four spacings or more fills with folds and settles, at any rate
+    from 0.5 to 3, with any seed and any starting circle.
 
 A loop has room if it's at least five spacings across, and no boundary, other loop or other part of
 itself is within two spacings of it. The line running on from a point, straight or round a corner,

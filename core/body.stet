@@ -8,6 +8,12 @@ import ./vector { Vector }
 const most_squeeze = 1.3
 const most_crowding = 0.3
 
+// A line that lies along a curved wall is an arch, which the usual squeeze can't buckle. So an edge
+// with little crowding is squeezed further, at a rate that's too slow to crumple a free line.
+const arch_squeeze = 2.0
+const arch_crowding = 0.2
+const arch_rate = 0.1
+
 // The drawn shape is forgotten by the time that an edge has been asked to grow by this much.
 const growth_to_forget = 0.1
 
@@ -67,8 +73,14 @@ pub fn Body.lengthen(edit self, length: F64, rate: F64) {
   if not @is_growing { return }
 
   @rest_length += replace(edit @withheld_length, 0.0)
+  slow_rate = min(rate, arch_rate) * (1.0 - @crowding / arch_crowding)
   @rest_length =
-    max(@rest_length, min(@rest_length * (1.0 + 0.01 * rate * room), length * most_squeeze))
+    max(@grown(rate * room, length * most_squeeze), @grown(slow_rate, length * arch_squeeze))
+}
+
+// The rest length after a tick at this rate. Growth stops at the limit, and is never taken back.
+fn Body.grown(self, rate: F64, limit: F64) -> F64 {
+  max(@rest_length, min(@rest_length * (1.0 + 0.01 * rate), limit))
 }
 
 // Stops the edge at the length that it has reached. The rest of its growth is kept for later, so

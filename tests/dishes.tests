@@ -17,6 +17,14 @@ fn length_after(edit growth: Growth, ticks: Int, rate: F64) -> F64 {
   perimeter(growth.outlines()[0].points.map(point => point.spot))
 }
 
+// At the least spacing, rounding to the grid changes a length by 2% or so from one tick to the
+// next.
+fn mean_length(edit growth: Growth, ticks: Int, rate: F64) -> F64 {
+  var total = 0.0
+  for _ in 0..ticks { total += length_after(edit growth, 1, rate) }
+  total / F64(ticks)
+}
+
 fn expect_to_reach(edit growth: Growth, length: F64, rate: F64) {
   while length_after(edit growth, 50, rate) < length { expect growth.tick_count() < 8000 }
 }
@@ -85,6 +93,7 @@ test "any circle fills a round dish of four spacings or more, and settles" (
   // Lines that are a spacing apart, and half of one from the wall, would be this long.
   full = pi * (radius - spacing / 2.0).powi(2) / spacing
   expect_to_reach(edit growth, 0.8 * full, rate)
-  settled = length_after(edit growth, 1000, rate)
-  expect length_after(edit growth, 200, rate) < 1.03 * settled
+  _ = length_after(edit growth, 800, rate)
+  settled = mean_length(edit growth, 200, rate)
+  expect mean_length(edit growth, 200, rate) < 1.03 * settled
 }
