@@ -3,7 +3,7 @@
 import math { pi }
 import random
 import ../growfold { Growth, Settings, Spot }
-import ../core/figures { Grain, circle, perimeter, spot_near }
+import ../core/figures { Grain, circle, distance, perimeter, spot_near }
 
 fn planted(dish: [Spot], start: [Spot], spacing: i32, seed: u64) -> Growth {
   var growth = Growth(Settings { spacing, seed })
@@ -39,6 +39,24 @@ test "a circle fills a small dish, whether it begins near the wall or not" {
 
   var growth = planted(dish, start, 110, u64(each(1..=5)))
   expect_to_reach(edit growth, length, rate)
+}
+
+test "a circle that all but touches a finely drawn dish comes away from it, and fills it" {
+  set_time_limit(120s)
+  var growth = planted(circle(3000, 20_000.0), circle(260, 19_995.0), 5000, 1)
+  _ = length_after(edit growth, 20, 1.5)
+  expect growth.outlines()[0].points
+    .all(point => distance(point.spot, Spot { x: 0, y: 0 }) < 17_500.0)
+  expect_to_reach(edit growth, 150_000.0, 1.5)
+}
+
+// The wall's push is larger than the circle, and can squash it flat.
+test "a tiny circle beside the wall fills its dish" {
+  set_time_limit(120s)
+  (x, y) = (i32(each(340, 380, 420)), i32(each(0, 30, 60, 90)))
+  speck = circle(8, each(1.0, 3.0)).map(spot => Spot { x: spot.x + x, y: spot.y + y })
+  var growth = planted(circle(90, 440.0), speck, 110, 1)
+  expect_to_reach(edit growth, 3300.0, 1.5)
 }
 
 type Start = anywhere | centered | against_the_wall | speck_near_the_wall
