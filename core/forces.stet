@@ -197,7 +197,11 @@ fn meet_crowd(
   loops.sheet.walls.find(area, edit search)
   for wall in search.found {
     near = approach(wall.segment, here, scale) else continue
-    (overlap, weight) = (near.overlap(scale.reach), scale.weight(near.segment_length))
+
+    // Along a curved wall, the further pieces push a point toward the nearest. So a piece that's
+    // very close counts for more, or a finely drawn wall would hold on to a line.
+    closeness = max(1.0, scale.shortest_new_edge / near.gap)
+    (overlap, weight) = (near.overlap(scale.reach), scale.weight(near.segment_length * closeness))
     pressure += weight * overlap.cross(heading).abs()
     bodies[id].feel(overlap.times(wall_repulsion * weight))
   }
