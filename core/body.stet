@@ -131,7 +131,14 @@ fn Body.scale_edge(edit self, factor: F64) {
 
 // The angle by which the line turns here, beyond what it remembers of the turn that was drawn.
 pub fn Body.bend(self, previous: Body, next: Body) -> F64 {
-  angle = turn(previous.position, @position, next.position)
+  var angle = turn(previous.position, @position, next.position)
+
+  // A flat corner can be inside out between the grid's spots. It could never open that way.
+  if angle.abs() > pi / 2.0 {
+    on_grid = turn(previous.position.rounded(), @position.rounded(), next.position.rounded())
+    angle = same_way_as(on_grid, angle)
+  }
+
   if @memory == 0.0 { return angle }
   angle - @memory * same_way_as(angle, turn(previous.drawn, @drawn, next.drawn))
 }

@@ -14,6 +14,7 @@ pub fn Vector.cross(self, other: Vector) -> F64 { @x * other.y - @y * other.x }
 pub fn Vector.length(self) -> F64 { @dot(self).sqrt() }
 pub fn Vector.distance_to(self, other: Vector) -> F64 { other.minus(self).length() }
 pub fn Vector.perpendicular(self) -> Vector { Vector { x: -@y, y: @x } }
+pub fn Vector.rounded(self) -> Vector { Vector { x: @x.round(), y: @y.round() } }
 
 pub fn Vector.toward(self, other: Vector, fraction: F64) -> Vector {
   @plus(other.minus(self).times(fraction))
