@@ -5,13 +5,6 @@
   loop isn't pinned, and a coral has always been able to push or stretch one. So a loop has no limit
   while a growing one is pushing it, directly or through other loops, and its five spacings then
   count from where that leaves it.
-- **May thinning make strokes cross or touch?** It's taken that it may not. "No spot is left to spare"
-  clashes with rule 12 wherever dropping a spot would make a stroke meet itself or another, and there
-  the spot is kept. So at any tolerance, a whole outline is still at least a triangle. Spots are tried
-  one at a time, with no search for another choice of them that would have avoided the clash.
-- **May a thinned stroke pass to the other side of a tiny one?** It's taken that it may, if they don't
-  touch, since rule 2 is about outlines and thinning leaves those alone. It can only happen to a
-  stroke that lies wholly within the tolerance of the thinned one.
 
 ## Rules that must always hold
 1. No outline crosses or touches itself, another outline or a boundary, on the integer grid.
@@ -97,7 +90,9 @@ rate of 1. Longer growth can push it further.
   strokes is then thinned, so it may end up shorter than the shortest stroke, or stray into the gap.
 - A thinned stroke keeps its first and last spots, and some of the others, in order. A spot that's
   dropped is at most the tolerance from the segment that joins the kept spots on either side of it.
-- No spot is left to spare: dropping any one more would break the rule above, or rule 12.
+- No spot is left to spare: dropping any one more would break the rule above, or rule 12. Spots are
+  tried one at a time, with no search for another choice of them that would have avoided a clash.
+- A thinned stroke may pass to the other side of one that's wholly within the tolerance of it.
 - A plot is refused for a gap or a number of pens below 1, a negative shortest stroke, a shift that
   would move any layer's point off the grid, or a negative tolerance. If several apply, it names the
   first of those.

@@ -311,3 +311,15 @@ test "a spot is dropped after all, once the stroke that was in the way has been 
   expect still([bulging_square, hole], 0).plot(thinned(100))
     == [whole(the_square, 0, 0), whole(square(500, 40, 1000), 0, 0, 1)]
 }
+
+test "a thinned stroke may cross a boundary that's within the tolerance" {
+  var growth = still([bulging_square], 0)
+  growth.add_boundary(spots([(1000, -50), (1000, 500)]), false)
+  expect growth.plot(thinned(100)) == [whole(the_square, 0, 0)]
+}
+
+test "a hole that's within the tolerance may end up outside its thinned outline" {
+  hole = spots([(980, -60), (1020, -60), (1000, -30)])
+  expect still([bulging_square, hole], 0).plot(thinned(100))
+    == [whole(the_square, 0, 0), whole(hole, 0, 0, 1)]
+}
