@@ -49,7 +49,7 @@ test "a gear doesn't swell after its rate drops to zero" {
 test "a gear or a scalloped circle still grows" {
   set_time_limit(120s)
   start = each(fine_gear, small_gear, scallops)
-  var growth = planted(start, 110, 1)
+  var growth = planted(start, 110, u64(each(1..=5)))
   for _ in 0..150 { growth.tick(_ => 1.5) }
   expect length_of(growth) >= 2.0 * perimeter(start)
 }
