@@ -53,9 +53,10 @@ rate of 1. Longer growth can push it further.
   any rate above zero then releases all of it.
 - Of two neighbors that are too close, the younger is removed. For a starting point that's under an
   eighth of the spacing, or under 2 grid units, which thins a finely drawn loop on its first tick.
-  For any other point it's under a sixteenth. It stays if the older one is outside its 4½ spacings.
+  For any other point it's under a sixteenth.
 - A point that remembers its drawn shape stays within 4½ spacings of where it was drawn, or of where
-  it was when its loop last grew or was pushed by growth.
+  it was when its loop last grew or was pushed by growth. It's only removed if its older neighbor is
+  within that range too, and the neighbor then stays there.
 - An outline begins at its loop's first point. That's its oldest, so it's never removed.
 - An edge splits at most once in a tick. A starting edge that's longer than half the spacing splits
   at any rate above zero, however small, and a shorter one once it has grown by 60%. Any other edge
