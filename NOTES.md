@@ -1,11 +1,5 @@
 # Notes
 
-## Open questions
-- **Does the limit of five spacings hold against a coral?** It's taken that it doesn't, since a still
-  loop isn't pinned, and a coral has always been able to push or stretch one. So a loop has no limit
-  while a growing one is pushing it, directly or through other loops, and its five spacings then
-  count from where that leaves it.
-
 ## Rules that must always hold
 1. No outline crosses or touches itself, another outline or a boundary, on the integer grid.
 2. Nothing jumps over a line. What began inside a loop or a closed boundary stays inside it.
@@ -25,7 +19,9 @@
 11. A loop doesn't travel by itself. If I never ask it to grow, it only moves to get clear of a
     line that crowds it, and that includes another part of itself. A few cramped shapes creep on
     from there. But unless growth pushes it, its outline and its starting points stay within five
-    spacings of each other's line, for any number of ticks, even if that leaves it crowded.
+    spacings of each other's line, for any number of ticks, even if that leaves it crowded. The five
+    spacings don't hold while a coral pushes it, directly or through other loops, and they count
+    again from where growth leaves it.
 12. No stroke of a plot crosses or touches itself or another, on the integer grid, except that a
     whole outline ends where it began. That holds at any tolerance.
 13. Asking for a plot changes nothing, and the same drawing and choices give the same plot.
