@@ -1,3 +1,4 @@
+import math { tau }
 import ./core/figures {
   Grain, circle, distance, distance_to_side, expect_same_shape, furthest_from, letter_f, perimeter,
   roomy_loop, star, traced, turns,
@@ -47,6 +48,25 @@ test "a bad loop or boundary is refused with its reason, and changes nothing" {
   // The walls before the one that was refused aren't left behind, and no ids were used up.
   expect growth.add_loop(square(-7, 15, 4)) == 1
   expect growth.outlines()[1].points[0].id == 4
+}
+
+fn heart(count: Size) -> List<Spot> {
+  List.filled_by(count, j => {
+    t = tau * F64(j) / F64(count)
+    height = 13.0 * t.cos() - 5.0 * (2.0 * t).cos() - 2.0 * (3.0 * t).cos() - (4.0 * t).cos()
+    figures.spot_near(3200.0 * t.sin().powi(3), 200.0 * height)
+  })
+}
+
+test "a heart is refused if it's so finely drawn that its cusp rounds to a line" {
+  var growth = Growth(usual)
+  fine = heart(120)
+  expect [fine[119], fine[0], fine[1]] == spots([(0, 1011), (0, 1000), (0, 1011)])
+  expect growth.add_loop(fine) fails :meets_itself
+
+  expect growth.add_loop(heart(40)) == 0
+  expect growth.outlines()[0].points.map(point => Int(point.id))
+    == List.filled_by(40, id => Int(id))
 }
 
 test "only a closed boundary has a wall from its last spot to its first" {
@@ -384,6 +404,20 @@ test "rings show the outlines just as they were" {
     if tick % ticks_per_ring == 0 { expected.push(Ring { tick, outlines: growth.outlines() }) }
     expect growth.rings() == expected
   }
+}
+
+test "a later boundary may cross a ring and another boundary, and the rings stay as they were" {
+  var growth = Growth(Settings { ..usual, ticks_per_ring: 1 })
+  growth.add_boundary(spots([(-1, -5000), (-1, 5000)]), false)
+  _ = growth.add_loop(square(0, 0, 1000))
+  for _ in 0..200 { growth.tick(_ => 0.0) }
+  rings = copy growth.rings()
+  expect rings[0].outlines[0].points.map(point => point.spot)
+    == spots([(10, 0), (1000, 0), (1000, 1000), (10, 1000)])
+  expect growth.polygons() == [square(137, 0, 1000)]
+
+  expect growth.add_boundary(spots([(-50, 500), (50, 500)]), false) succeeds
+  expect growth.rings() == rings
 }
 
 test "keeping rings doesn't change the drawing, and none are kept unless they're asked for" {

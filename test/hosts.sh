@@ -28,5 +28,16 @@ for sketch in "coral 0" "coral 200" "stack 0" "stack 200"; do
   if dist/$sketch >&- 2>/dev/null; then echo "a lost drawing went unnoticed"; exit 1; fi
 done
 
+# Bad arguments get the usage on standard error, no drawing, and a status of 2.
+for sketch in coral stack; do
+  for arguments in "abc" "-1" "10 x" "1 2 3"; do
+    status=0
+    dist/$sketch $arguments > dist/refused.svg 2> dist/usage.txt || status=$?
+    test $status = 2
+    test ! -s dist/refused.svg
+    test "$(cat dist/usage.txt)" = "usage: $sketch [TICKS [SEED]] > $sketch.svg"
+  done
+done
+
 compile test_growfold
 dist/test_growfold

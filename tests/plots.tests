@@ -1,6 +1,6 @@
 // Plots of simple shapes, whose strokes can be worked out by hand.
 
-import ../growfold { Growth, PlotSettings, Settings, Spot, Stroke }
+import ../growfold { Front, Growth, PlotSettings, Settings, Spot, Stroke }
 import ../core/figures { circle, furthest_from }
 import ../core/plain { spots, square }
 
@@ -58,6 +58,29 @@ test "bad choices are refused with their reason" {
   expect growth.plot(PlotSettings { ..usual, shortest_stroke: -1 }) fails :negative_shortest_stroke
 }
 
+test "a plot with several bad choices is refused for the first of them" {
+  growth = still([square(3000, 4000, 1000)], 2)
+  var choices = PlotSettings {
+    gap: 0,
+    pens: 0,
+    shortest_stroke: -1,
+    shift_x: 1 << 31,
+    tolerance: -1,
+  }
+
+  expect growth.plot(choices) fails :gap_too_small
+  choices.gap = 20
+  expect growth.plot(choices) fails :too_few_pens
+  choices.pens = 1
+  expect growth.plot(choices) fails :negative_shortest_stroke
+  choices.shortest_stroke = 0
+  expect growth.plot(choices) fails :shift_leaves_grid
+  choices.shift_x = 0
+  expect growth.plot(choices) fails :negative_tolerance
+  choices.tolerance = 0
+  expect growth.plot(choices) == [whole(square(3000, 4000, 1000), 0, 2)]
+}
+
 test "a shift is refused just when it moves a point off the grid" {
   growth = still([the_square], 5)
   shift = each(536870412, -536870913, Int.max_value(), Int.min_value())
@@ -74,6 +97,24 @@ test "a pen starts with the stroke that's nearest to where the last pen stopped"
   growth = still([the_square, square(9000, 0, 2000)], 2)
   expect growth.plot(shifted(-4000, 3000)).map(stroke => (stroke.pen, stroke.loop_number))
     == [(0, 0), (0, 1), (1, 1), (1, 0)]
+}
+
+test "of two strokes that are equally near the pen, the lower loop's comes first" {
+  (a, b) = (square(3000, 4000, 1000), square(-5000, 0, 1000))
+  (first, second) = each((a, b), (b, a))
+  expect still([first, second], 0).plot(PlotSettings { gap: 20 })
+    == [whole(first, 0, 0, 0), whole(second, 0, 0, 1)]
+}
+
+test "a tie goes to the front layer, though its loop's number is higher" {
+  (front, in_front, behind) = each((Front.newest, 2, 1), (Front.oldest, 1, 2))
+  growth = still([square(9000, 9000, 1000), square(3000, 4000, 1000)], 2)
+  expect growth.plot(PlotSettings { front, shift_x: -14_000, shift_y: -9000, gap: 20 }) == [
+    whole(square(3000, 4000, 1000), 0, in_front, 1),
+    whole(square(9000, 9000, 1000), 0, in_front, 0),
+    whole(square(-5000, 0, 1000), 0, behind, 0),
+    whole(square(-11_000, -5000, 1000), 0, behind, 1),
+  ]
 }
 
 fn line(pairs: [(i32, i32)], pen: Int, tick: Size, loop_number: Size = 0) -> Stroke {
