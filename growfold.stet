@@ -4,14 +4,16 @@ part proofs/outlines, proofs/ticks
 
 import random
 import ./core/body { Body }
-import ./core/forces { Scale }
+import ./core/forces
 import ./core/geometry { Segment, share_just_their_joint, share_nothing, surrounds }
 import ./core/loops { Loops, agree_on_order, is_fence, keeps_order, keeps_sides }
 import ./core/plot_check { are_untangled }
+import ./core/scale { Scale }
 import ./core/segment_index { SegmentIndex }
 import ./core/sheet
 import ./core/stack { Cutout }
 import ./core/strokes
+import ./core/tether { Tether }
 import ./core/thinning { are_thinned }
 import ./core/vector { Vector }
 
@@ -142,7 +144,7 @@ export fn Growth.add_loop(edit self, spots: [Spot]) -> Size fails Refusal {
       position,
       rest_length: position.distance_to(next),
       drawn: position,
-      tether: @scale.tether_at(position),
+      tether: Tether { post: position, length: @scale.longest_drift },
     })
 
     @ancestries.push(Ancestry {
@@ -279,10 +281,10 @@ fn Growth.advance(edit self, id: Size) {
 // Removes a point that has been squeezed against a neighbor. Of the two, the younger one goes.
 fn Growth.prune(edit self, id: Size) {
   node = @loops.nodes[id]
-  shortest = if @is_starting_point(id) { @scale.shortest_edge } else { @scale.shortest_new_edge }
-  older = if node.previous < id and @length_after(node.previous) < shortest {
+  gap = if @is_starting_point(id) { @scale.starting_prune_gap } else { @scale.grown_prune_gap }
+  older = if node.previous < id and @length_after(node.previous) < gap {
     node.previous
-  } else if node.next < id and @length_after(id) < shortest {
+  } else if node.next < id and @length_after(id) < gap {
     node.next
   } else {
     return
@@ -305,7 +307,7 @@ fn Growth.bud(edit self, id: Size) -> Spot {
   node = @loops.nodes[id]
   from = Vector.at(node.spot)
   along = Vector.at(@loops.nodes[node.next].spot).minus(from)
-  margin = 0.4 * min(1.0, @scale.longest_edge / along.length())
+  margin = 0.4 * min(1.0, @scale.middle_bud_length / along.length())
   fraction = margin + (1.0 - 2.0 * margin) * @rng.float()
   from.plus(along.times(fraction)).nearest_spot() else panic("an edge lies within the grid")
 }
@@ -316,7 +318,7 @@ fn Growth.grow(edit self, id: Size, spot: Spot, rate: F64) {
   @bodies[id].lengthen(length, rate)
 
   // A long edge forgets nothing, since its corner may be far from where it's growing.
-  if length <= @scale.longest_new_edge { @bodies[id].forget(rate, @bodies[next], @rng.float()) }
+  if length <= @scale.grown_split_length { @bodies[id].forget(rate, @bodies[next], @rng.float()) }
   if not @is_ready_to_split(id) or not @loops.insert_after(id, spot) { return }
 
   added = @bodies[id].split(Vector.at(spot), @bodies[next])
@@ -328,12 +330,12 @@ fn Growth.is_ready_to_split(self, id: Size) -> Bool {
   (body, next) = (@bodies[id], @loops.nodes[id].next)
   length = min(@length_after(id), body.rest_length)
   if not (@is_starting_point(id) and @is_starting_point(next)) {
-    return length > @scale.longest_new_edge
+    return length > @scale.grown_split_length
   }
 
   // A finely drawn line would have to grow several times over before any of its edges was long.
-  drawn_length = max(body.drawn.distance_to(@bodies[next].drawn), @scale.shortest_edge)
-  length > @scale.longest_edge or body.rest_length > first_split_growth * drawn_length
+  drawn_length = max(body.drawn.distance_to(@bodies[next].drawn), @scale.starting_prune_gap)
+  length > @scale.starting_split_length or body.rest_length > first_split_growth * drawn_length
 }
 
 fn child_of(parents: Parents, ancestries: [Ancestry], born: Size) -> Ancestry {

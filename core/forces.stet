@@ -8,6 +8,7 @@ import ./body { Body }
 import ./geometry { Bounds, Segment, Spot }
 import ./lap { Lap }
 import ./loops { Loops }
+import ./scale { Scale }
 import ./segment_index { Search }
 import ./tether { Tether }
 import ./vector { Vector }
@@ -21,45 +22,9 @@ const momentum = 0.6
 // A wall doesn't give way, so it has to push harder to keep lines off it.
 const wall_repulsion = 0.18
 
-// The lengths that set the size of the folds, in grid units.
-pub data Scale {
-  // Lines that are closer than this push each other away.
-  reach: F64,
-  // A growing edge of a starting loop splits when it's longer than this.
-  longest_edge: F64,
-  // Any other growing edge splits when it's longer than this.
-  longest_new_edge: F64,
-  // A starting point is removed when it's closer than this to an older neighbor.
-  shortest_edge: F64,
-  // Any other point is removed when it's this close.
-  shortest_new_edge: F64,
-  // The furthest that a point moves in one tick.
-  longest_step: F64,
-  // A joint gets stiffer with the length of its edges, up to this.
-  longest_lever: F64,
-  // The furthest that a point of a drawn shape goes, unless growth takes it there.
-  longest_drift: F64,
-}
-
-pub fn Scale.new(spacing: F64) -> Scale {
-  // Edges of less than two grid units would be a staircase, which is longer than the line itself.
-  Scale {
-    reach: spacing * 1.25,
-    longest_edge: max(spacing / 2.0, 4.0),
-    longest_new_edge: max(spacing * 0.6, 4.0),
-    shortest_edge: max(spacing / 8.0, 2.0),
-    shortest_new_edge: spacing / 16.0,
-    longest_step: spacing / 8.0,
-    longest_lever: spacing / 3.0,
-    longest_drift: spacing * 4.5,
-  }
-}
-
-pub fn Scale.tether_at(self, post: Vector) -> Tether { Tether { post, length: @longest_drift } }
-
 // How much a segment of this length counts for in a push. A short one counts for less, so that a
 // line doesn't push many times harder for being finely divided.
-fn Scale.weight(self, length: F64) -> F64 { min(length, @longest_edge) / @reach }
+fn weight_of(length: F64, scale: Scale) -> F64 { min(length, scale.full_push_length) / scale.reach }
 
 // Sets the velocity and the crowding of each point. `ids` are those of every loop.
 pub fn accelerate(loops: Loops, ids: [Size], scale: Scale, edit bodies: [Body]) {
@@ -75,7 +40,7 @@ pub fn accelerate(loops: Loops, ids: [Size], scale: Scale, edit bodies: [Body]) 
 
     // Growth may take a point anywhere, and so may the relaxing of a line that has grown.
     if is_stirred[loops.nodes[id].loop_number] or body.memory == 0.0 {
-      body.tether = scale.tether_at(body.position)
+      body.tether = Tether { post: body.position, length: scale.longest_drift }
     }
 
     velocity = body.velocity.times(momentum).plus(body.take_acceleration())
@@ -183,7 +148,7 @@ fn meet_crowd(
     }
 
     if near.gap >= wanted_gap { continue }
-    (overlap, weight) = (near.overlap(wanted_gap), scale.weight(near.segment_length))
+    (overlap, weight) = (near.overlap(wanted_gap), weight_of(near.segment_length, scale))
     pressure += weight * overlap.cross(heading).abs()
 
     // Two finely drawn lines meet twice, once from each side, so each time counts for half. A long
@@ -200,8 +165,9 @@ fn meet_crowd(
 
     // Along a curved wall, the further pieces push a point toward the nearest. So a piece that's
     // very close counts for more, or a finely drawn wall would hold on to a line.
-    closeness = max(1.0, scale.shortest_new_edge / near.gap)
-    (overlap, weight) = (near.overlap(scale.reach), scale.weight(near.segment_length * closeness))
+    closeness = max(1.0, scale.close_wall_gap / near.gap)
+    (overlap, weight) =
+      (near.overlap(scale.reach), weight_of(near.segment_length * closeness, scale))
     pressure += weight * overlap.cross(heading).abs()
     bodies[id].feel(overlap.times(wall_repulsion * weight))
   }
@@ -219,7 +185,7 @@ fn meet_wall_ends(loops: Loops, edit bodies: [Body], id: Size, scale: Scale, edi
   area = around(edge.from, scale.reach).union(around(edge.to, scale.reach))
   loops.sheet.walls.find(area, edit search)
   for wall in search.found {
-    firmness = wall_repulsion * scale.weight(length_of(wall.segment)) / 2.0
+    firmness = wall_repulsion * weight_of(length_of(wall.segment), scale) / 2.0
     for end in [wall.segment.from, wall.segment.to] {
       near = approach(edge, Vector.at(end), scale) else continue
       overlap = near.overlap(scale.reach)
