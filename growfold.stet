@@ -13,7 +13,6 @@ import ./core/segment_index { SegmentIndex }
 import ./core/sheet
 import ./core/stack { Cutout }
 import ./core/strokes
-import ./core/tether { Tether }
 import ./core/thinning { are_thinned }
 import ./core/vector { Vector }
 
@@ -139,14 +138,8 @@ export fn Growth.add_loop(edit self, spots: [Spot]) -> Size fails Refusal {
 
   @loops.add_loop(corners)
   for at, corner in corners {
-    (position, next) = (Vector.at(corner), Vector.at(corners[(at + 1) % corners.size]))
-    @bodies.push(Body {
-      position,
-      rest_length: position.distance_to(next),
-      drawn: position,
-      tether: Tether { post: position, length: @scale.longest_drift },
-    })
-
+    next = corners[(at + 1) % corners.size]
+    @bodies.push(Body.drawn_at(Vector.at(corner), Vector.at(next), @scale))
     @ancestries.push(Ancestry {
       born: @ticks,
       parents: none,
@@ -246,8 +239,15 @@ fn Growth.move_all(edit self, ids: [Size]) {
   claim @follows(old self) and @keeps_the_points_of(old self)
 
   // All the forces are found before anything moves, or points would drift along their loops.
-  forces.accelerate(@loops, ids, @scale, edit @bodies)
-  for id in ids { @advance(id) }
+  huddles = forces.apply(@loops, @scale, edit @bodies)
+  stirred = huddles.stirred_by_growth(@loops, ids, @bodies)
+  for id in ids {
+    edit body = @bodies[id]
+    is_stirred = stirred[@loops.nodes[id].loop_number]
+    body.tether.follow_growth(body.position, is_stirred, body.memory, @scale)
+    body.accelerate(@scale)
+    @advance(id)
+  }
 }
 
 fn Growth.grow_all(edit self, ids: [Size], rate_at: fn(Spot) -> F64) {
@@ -290,7 +290,7 @@ fn Growth.prune(edit self, id: Size) {
     return
   }
 
-  // The older one then stands for both, so it has to stay near where each of them belongs.
+  // It stays if the older one is too far from where it belongs to stand in for it.
   tether =
     @bodies[older].tether.within_both(@bodies[id].tether, @bodies[older].position) else return
   if @loops.remove(id) {

@@ -1,6 +1,7 @@
 // What the forces need to know about a point, and about the edge that starts there.
 
 import math { pi, tau }
+import ./scale { Scale }
 import ./tether { Tether }
 import ./vector { Vector }
 
@@ -19,6 +20,9 @@ const growth_to_forget = 0.1
 
 // How hard a point is shaken while it forgets, as a share of its edge's length.
 const wobble = 0.2
+
+// The share of its velocity that a point keeps for the next tick. It was chosen by eye.
+const momentum = 0.6
 
 // A point is heavier if its load is more than this. With much more, a long edge shakes.
 const most_load = 0.5
@@ -49,6 +53,12 @@ pub data Body {
   place: Size = 0,
 }
 
+// A point of a starting loop, at rest, whose edge runs to `next`.
+pub fn Body.drawn_at(position: Vector, next: Vector, scale: Scale) -> Body {
+  rest_length = position.distance_to(next)
+  Body { position, rest_length, drawn: position, tether: Tether(position, scale) }
+}
+
 pub fn Body.feel(edit self, force: Vector) { @force = @force.plus(force) }
 
 // Feels the opposite of a push that one of its edges gives to a point that's too close.
@@ -57,9 +67,16 @@ pub fn Body.recoil(edit self, overlap: Vector, firmness: F64) {
   @load += firmness
 }
 
+// Turns this tick's forces into the step that the point will try to take, which is its velocity.
+pub fn Body.accelerate(edit self, scale: Scale) {
+  velocity = @velocity.times(momentum).plus(@take_acceleration())
+  step = velocity.times(min(1.0, scale.longest_step / velocity.length()))
+  @velocity = @tether.rein_in(@position, step)
+}
+
 // Uses up this tick's forces. The end of a long edge may recoil from hundreds of pushes, and would
 // overshoot and shake if it weren't heavier for them.
-pub fn Body.take_acceleration(edit self) -> Vector {
+fn Body.take_acceleration(edit self) -> Vector {
   mass = max(1.0, replace(edit @load, 0.0) / most_load)
   replace(edit @force, Vector {}).times(1.0 / mass)
 }
@@ -109,7 +126,7 @@ pub fn Body.split(edit self, position: Vector, next: Body) -> Body {
   before = @position.distance_to(position)
   share = before / (before + position.distance_to(next.position))
   var added = Body { ..self, position, drawn: @drawn.toward(next.drawn, share) }
-  added.tether.post = position
+  added.tether = @tether.for_new_point(position)
   added.scale_edge(1.0 - share)
   @scale_edge(share)
   added

@@ -1,6 +1,5 @@
 fn body_at(x: F64, rest_length: F64) -> Body {
-  position = Vector { x }
-  Body { position, rest_length, drawn: position, tether: Tether { post: position, length: 500.0 } }
+  Body.drawn_at(Vector { x }, Vector { x: x + rest_length }, Scale(110.0))
 }
 
 // A crowded edge can split, and any edge can be joined, before its withheld growth is released.

@@ -3,21 +3,19 @@
 //
 // Every force between outlines has an equal and opposite one, or a loop could push itself along.
 
-import graph { UnionFind }
 import ./body { Body }
 import ./geometry { Bounds, Segment, Spot }
+import ./huddles { Huddles }
 import ./lap { Lap }
 import ./loops { Loops }
 import ./scale { Scale }
 import ./segment_index { Search }
-import ./tether { Tether }
 import ./vector { Vector }
 
 // These were chosen by eye. Much more spring or stiffness makes a line shake.
 const springiness = 0.4
 const stiffness = 0.16
 const repulsion = 0.15
-const momentum = 0.6
 
 // A wall doesn't give way, so it has to push harder to keep lines off it.
 const wall_repulsion = 0.18
@@ -26,38 +24,14 @@ const wall_repulsion = 0.18
 // line doesn't push many times harder for being finely divided.
 fn weight_of(length: F64, scale: Scale) -> F64 { min(length, scale.full_push_length) / scale.reach }
 
-// Sets the velocity and the crowding of each point. `ids` are those of every loop.
-pub fn accelerate(loops: Loops, ids: [Size], scale: Scale, edit bodies: [Body]) {
-  // A huddle is some loops that push each other, directly or through others.
-  var search = Search.new(), huddles = UnionFind.new()
+// Adds this tick's forces to each point, and sets its crowding. Returns which loops pushed which.
+pub fn apply(loops: Loops, scale: Scale, edit bodies: [Body]) -> Huddles {
+  var search = Search.new(), huddles = Huddles.new()
   for loop_number in 0..loops.starts.size {
     add_forces(loops, loop_number, scale, edit bodies, edit search, edit huddles)
   }
 
-  is_stirred = stirred_by_growth(loops, ids, bodies, huddles)
-  for id in ids {
-    edit body = bodies[id]
-
-    // Growth may take a point anywhere, and so may the relaxing of a line that has grown.
-    if is_stirred[loops.nodes[id].loop_number] or body.memory == 0.0 {
-      body.tether = Tether { post: body.position, length: scale.longest_drift }
-    }
-
-    velocity = body.velocity.times(momentum).plus(body.take_acceleration())
-    step = velocity.times(min(1.0, scale.longest_step / velocity.length()))
-    body.velocity = body.tether.rein_in(body.position, step)
-  }
-}
-
-// For each loop, whether any edge in its huddle is growing.
-fn stirred_by_growth(loops: Loops, ids: [Size], bodies: [Body], huddles: UnionFind) -> List<Bool> {
-  huddle_of = huddles.labels(loops.starts.size)
-  var has_growth = List.filled(loops.starts.size, false)
-  for id in ids {
-    if bodies[id].is_growing { has_growth[huddle_of[loops.nodes[id].loop_number]] = true }
-  }
-
-  huddle_of.map(huddle => has_growth[huddle])
+  huddles
 }
 
 // Adds the forces along a loop's wire, and those between its points and the lines around them.
@@ -67,7 +41,7 @@ fn add_forces(
   scale: Scale,
   edit bodies: [Body],
   edit search: Search,
-  edit huddles: UnionFind,
+  edit huddles: Huddles,
 ) {
   ids = loops.walk(loop_number)
   lap = Lap.measure(ids, edit bodies)
@@ -125,7 +99,7 @@ fn meet_crowd(
   id: Size,
   scale: Scale,
   edit search: Search,
-  edit huddles: UnionFind,
+  edit huddles: Huddles,
 ) {
   node = loops.nodes[id]
   area = around(node.spot, scale.reach)
@@ -143,7 +117,7 @@ fn meet_crowd(
     wanted_gap = if other.loop_number == node.loop_number {
       lap.wanted_gap(bodies[id], bodies[edge.id], near.fraction, near.gap, scale.reach)
     } else {
-      _ = huddles.union(node.loop_number, other.loop_number)
+      huddles.join(node.loop_number, other.loop_number)
       scale.reach
     }
 
