@@ -82,17 +82,19 @@ fn Body.take_acceleration(edit self) -> Vector {
 }
 
 // Gives the edge a tick of growth. Crowding slows growth and then stops it, so a full boundary
-// settles down. However high the rate, an edge can't outgrow its real length by much, since it
-// would crumple before it had time to move.
+// settles down. However high the rate, growth at that rate stops at `most_squeeze` times the edge's
+// real length, or it would crumple before it had time to move. An edge with little crowding may be
+// part of an arch, so it goes on slowly from there, up to `arch_squeeze` times.
 pub fn Body.lengthen(edit self, length: F64, rate: F64) {
   room = 1.0 - @crowding / most_crowding
   @is_growing = room > 0.0
   if not @is_growing { return }
 
   @rest_length += replace(edit @withheld_length, 0.0)
+  as_usual = @grown(rate * room, length * most_squeeze)
   slow_rate = min(rate, arch_rate) * (1.0 - @crowding / arch_crowding)
-  @rest_length =
-    max(@grown(rate * room, length * most_squeeze), @grown(slow_rate, length * arch_squeeze))
+  as_an_arch = @grown(slow_rate, length * arch_squeeze)
+  @rest_length = max(as_usual, as_an_arch)
 }
 
 // The rest length after a tick at this rate. Growth stops at the limit, and is never taken back.

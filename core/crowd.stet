@@ -25,8 +25,9 @@ pub type Crowd {
 pub fn Crowd.new(loops: Loops, scale: Scale) -> Crowd { Crowd { loops, scale } }
 
 // Adds the pushes between a point and everything within its reach, and sets its crowding. The lap
-// is that of the point's own loop.
-pub fn Crowd.push(edit self, id: Size, lap: Lap, edit bodies: [Body]) {
+// is that of the point's own loop. This and the next function are inline, since a tick would
+// otherwise take up to a tenth more instructions.
+pub inline fn Crowd.push(edit self, id: Size, lap: Lap, edit bodies: [Body]) {
   var probe = Probe(@loops, bodies, id, @scale)
   @push_off_outlines(edit probe, lap, edit bodies)
   @push_off_walls(edit probe, edit bodies)
@@ -35,16 +36,17 @@ pub fn Crowd.push(edit self, id: Size, lap: Lap, edit bodies: [Body]) {
 }
 
 // Pushes a point and the edges around it apart, leaving out its own two. Any other loop that it
-// meets joins its loop's huddle. Without `inline`, a tick takes up to a tenth more instructions.
+// meets joins its loop's huddle.
 inline fn Crowd.push_off_outlines(edit self, edit probe: Probe, lap: Lap, edit bodies: [Body]) {
-  (id, node) = (probe.id, @loops.nodes[probe.id])
+  (id, node, place) = (probe.id, @loops.nodes[probe.id], bodies[probe.id].place)
   @loops.sheet.edges.find(probe.area, edit @search)
   for edge in @search.found {
     if edge.id == id or edge.id == node.previous { continue }
     near = approach(edge.segment, probe.here, @scale) else continue
     other = @loops.nodes[edge.id]
     wanted_gap = if other.loop_number == node.loop_number {
-      lap.wanted_gap(bodies[id], bodies[edge.id], near.fraction, near.gap, @scale.reach)
+      stretch = lap.stretch_between(place, bodies[edge.id].place, near.fraction)
+      stretch.wanted_gap(near.gap, @scale.reach)
     } else {
       @huddles.join(node.loop_number, other.loop_number)
       @scale.reach
