@@ -1,6 +1,9 @@
 // Grows closed curves into coral-like folds, without ever letting them cross.
+//
+// These are the calls that a sketch makes, in the order that it usually makes them. How a tick
+// works is in core/stages.stet, and the terms that the claims use are in proofs/terms.stet.
 
-part proofs/outlines, proofs/ticks
+part core/stages, proofs/outlines, proofs/plots, proofs/terms, proofs/ticks
 
 import random
 import ./core/body { Body }
@@ -25,9 +28,6 @@ pub type Stroke = strokes.Stroke
 
 // With less room than this, the grid is too coarse for an edge to split.
 export const min_spacing = 4
-
-// A short starting edge gains its first point once it has grown by this factor.
-const first_split_growth = 1.6
 
 pub data Settings {
   // Lines that are closer than this push each other away, so folds are about this wide. It's in
@@ -229,123 +229,15 @@ export fn Growth.tick(edit self, rate_at: fn(Spot) -> F64) {
   }
 }
 
-fn Growth.prune_all(edit self) {
-  claim @follows(old self) and @loops.nodes.size == old @loops.nodes.size
+// Returns the rings and the present outlines as a stack of layers, in strokes that are ready for
+// the pen. The present outlines replace a ring of the present tick.
+export fn Growth.plot(self, settings: PlotSettings) -> List<Stroke> fails BadPlot uses nothing {
+  claim if succeeds { are_untangled(result) }
 
-  for id in @loops.all_points() { @prune(id) }
-}
+  // This passes the claims of `stack.plot` on to `a_tolerance_only_thins`.
+  claim if succeeds { result == stack.plot(@cutouts(), settings) }
 
-fn Growth.move_all(edit self, ids: [Size]) {
-  claim @follows(old self) and @keeps_the_points_of(old self)
-
-  // All the forces are found before anything moves, or points would drift along their loops.
-  huddles = forces.apply(@loops, @scale, edit @bodies)
-  stirred = huddles.stirred_by_growth(@loops, ids, @bodies)
-  for id in ids {
-    edit body = @bodies[id]
-    is_stirred = stirred[@loops.nodes[id].loop_number]
-    body.tether.follow_growth(body.position, is_stirred, body.memory, @scale)
-    body.accelerate(@scale)
-    @advance(id)
-  }
-}
-
-fn Growth.grow_all(edit self, ids: [Size], rate_at: fn(Spot) -> F64) {
-  claim @follows(old self) and @keeps_the_points_of(old self)
-  claim ask_rate.calls.size == ids.size
-
-  for done, id in ids {
-    invariant ask_rate.calls.size == done
-
-    spot = @bud(id)
-    rate = ask_rate(spot, rate_at)
-    if rate > 0.0 { @grow(id, spot, rate) } else { @bodies[id].pause(@length_after(id)) }
-  }
-}
-
-// Claims can't name a callback's calls, but they can name this function's.
-fn ask_rate(spot: Spot, rate_at: fn(Spot) -> F64) -> F64 { rate_at(spot) }
-
-// Moves a point by its velocity, or stops it if something is in the way.
-fn Growth.advance(edit self, id: Size) {
-  edit body = @bodies[id]
-  target = body.position.plus(body.velocity)
-  if target.nearest_spot() is some(spot)
-      and (spot == @loops.nodes[id].spot or @loops.move(id, spot)) {
-    body.position = target
-  } else {
-    body.velocity = Vector {}
-  }
-}
-
-// Removes a point that has been squeezed against a neighbor. Of the two, the younger one goes.
-fn Growth.prune(edit self, id: Size) {
-  node = @loops.nodes[id]
-  gap = if @is_starting_point(id) { @scale.starting_prune_gap } else { @scale.grown_prune_gap }
-  older = if node.previous < id and @length_after(node.previous) < gap {
-    node.previous
-  } else if node.next < id and @length_after(id) < gap {
-    node.next
-  } else {
-    return
-  }
-
-  // It stays if the older one is too far from where it belongs to stand in for it.
-  tether =
-    @bodies[older].tether.within_both(@bodies[id].tether, @bodies[older].position) else return
-  if @loops.remove(id) {
-    @bodies[older].tether = tether
-    @bodies[node.previous].join(@bodies[id], @bodies[node.next])
-  }
-}
-
-fn Growth.is_starting_point(self, id: Size) -> Bool { @ancestries[id].parents is none }
-
-// Chooses where an edge would gain a point. That's near the middle of a short edge, and almost
-// anywhere on a long one, so that it finds a small patch of growth that it passes through.
-fn Growth.bud(edit self, id: Size) -> Spot {
-  node = @loops.nodes[id]
-  from = Vector.at(node.spot)
-  along = Vector.at(@loops.nodes[node.next].spot).minus(from)
-  margin = 0.4 * min(1.0, @scale.middle_bud_length / along.length())
-  fraction = margin + (1.0 - 2.0 * margin) * @rng.float()
-  from.plus(along.times(fraction)).nearest_spot() else panic("an edge lies within the grid")
-}
-
-// Lengthens the edge after a point, and splits it at `spot` once it's long enough.
-fn Growth.grow(edit self, id: Size, spot: Spot, rate: F64) {
-  (next, length) = (@loops.nodes[id].next, @length_after(id))
-  @bodies[id].lengthen(length, rate)
-
-  // A long edge forgets nothing, since its corner may be far from where it's growing.
-  if length <= @scale.grown_split_length { @bodies[id].forget(rate, @bodies[next], @rng.float()) }
-  if not @is_ready_to_split(id) or not @loops.insert_after(id, spot) { return }
-
-  added = @bodies[id].split(Vector.at(spot), @bodies[next])
-  @bodies.push(added)
-  @ancestries.push(child_of(Parents { before: id, after: next }, @ancestries, @ticks))
-}
-
-fn Growth.is_ready_to_split(self, id: Size) -> Bool {
-  (body, next) = (@bodies[id], @loops.nodes[id].next)
-  length = min(@length_after(id), body.rest_length)
-  if not (@is_starting_point(id) and @is_starting_point(next)) {
-    return length > @scale.grown_split_length
-  }
-
-  // A finely drawn line would have to grow several times over before any of its edges was long.
-  drawn_length = max(body.drawn.distance_to(@bodies[next].drawn), @scale.starting_prune_gap)
-  length > @scale.starting_split_length or body.rest_length > first_split_growth * drawn_length
-}
-
-fn child_of(parents: Parents, ancestries: [Ancestry], born: Size) -> Ancestry {
-  (before, after) = (ancestries[parents.before], ancestries[parents.after])
-  generation = max(before.generation, after.generation) + 1
-  Ancestry { born, parents, generation, founder: before.founder }
-}
-
-fn Growth.length_after(self, id: Size) -> F64 {
-  @bodies[id].position.distance_to(@bodies[@loops.nodes[id].next].position)
+  stack.plot(@cutouts(), settings)
 }
 
 // Returns an outline for each loop, in the order that the loops were added.
@@ -367,17 +259,6 @@ export fn Growth.outlines(self) -> List<Outline> {
   outlines
 }
 
-fn Growth.outline(self, loop_number: Size) -> Outline {
-  claim result.shows(@loops, loop_number) and @has_ages_of(result)
-  claim is_drawn(@loops, result, loop_number)
-
-  Outline { points: @loops.walk(loop_number).map(id => @point(id)) }
-}
-
-fn Growth.point(self, id: Size) -> Point {
-  Point { id, spot: @loops.nodes[id].spot, age: @ticks - @ancestries[id].born }
-}
-
 // Returns the growth rings, oldest first. They're only lent, so don't free them, and ask again
 // after any call that changes this Growth.
 export fn Growth.rings(self) -> [Ring] {
@@ -392,25 +273,22 @@ export fn Growth.rings(self) -> [Ring] {
   @kept_rings
 }
 
-// Returns the rings and the present outlines as a stack of layers, in strokes that are ready for
-// the pen. The present outlines replace a ring of the present tick.
-export fn Growth.plot(self, settings: PlotSettings) -> List<Stroke> fails BadPlot uses nothing {
-  claim if succeeds { are_untangled(result) }
+// Returns where a point came from, even if it has since been removed, or none if no point has ever
+// had this id.
+export fn Growth.ancestry(self, id: Int) -> Ancestry? { @ancestries.get(id) }
 
-  // This passes the claims of `stack.plot` on to the proof below.
-  claim if succeeds { result == stack.plot(@cutouts(), settings) }
+// Returns the number of ticks that have been run.
+export fn Growth.tick_count(self) -> Size { @ticks }
 
-  stack.plot(@cutouts(), settings)
+fn Growth.outline(self, loop_number: Size) -> Outline {
+  claim result.shows(@loops, loop_number) and @has_ages_of(result)
+  claim is_drawn(@loops, result, loop_number)
+
+  Outline { points: @loops.walk(loop_number).map(id => @point(id)) }
 }
 
-// Whatever the tolerance, a plot has the full plot's strokes, and passes near all of their spots.
-pub proof fn a_tolerance_only_thins(growth: Growth, settings: PlotSettings) {
-  require settings.tolerance > 0
-
-  claim if growth.plot(PlotSettings { ..settings, tolerance: 0 }) returns full
-      and growth.plot(settings) returns drawn {
-    are_thinned(drawn, full, settings.tolerance)
-  }
+fn Growth.point(self, id: Size) -> Point {
+  Point { id, spot: @loops.nodes[id].spot, age: @ticks - @ancestries[id].born }
 }
 
 fn Growth.cutouts(self) -> List<Cutout> {
@@ -425,148 +303,4 @@ fn Growth.cutouts(self) -> List<Cutout> {
 
 fn cutout_of(tick: Size, outlines: [Outline]) -> Cutout {
   Cutout { tick, polygons: outlines.map(outline => outline.points.map(point => point.spot)) }
-}
-
-// Returns where a point came from, even if it has since been removed, or none if no point has ever
-// had this id.
-export fn Growth.ancestry(self, id: Int) -> Ancestry? { @ancestries.get(id) }
-
-// Returns the number of ticks that have been run.
-export fn Growth.tick_count(self) -> Size { @ticks }
-
-spec fn following(at: Int, count: Int) -> Int {
-  if at + 1 == count { 0 } else { at + 1 }
-}
-
-spec fn sides(spots: [Spot]) -> [Segment] {
-  range_list(0, spots.size)
-    .map(at => Segment { from: spots[at], to: spots[following(at, spots.size)] })
-}
-
-// Everything is the same, but for the working space of the sheet's searches.
-spec fn Growth.is_the_same_as(self, other: Growth) -> Bool {
-  @loops.is_the_same_as(other.loops)
-    and identical(@scale, other.scale)
-    and @ticks_per_ring == other.ticks_per_ring
-    and identical(@rng, other.rng)
-    and @ticks == other.ticks
-    and @kept_rings == other.kept_rings
-    and identical(@bodies, other.bodies)
-    and @ancestries == other.ancestries
-}
-
-spec fn Outline.ids(self) -> [Size] { @points.map(point => point.id) }
-
-spec fn Outline.edge(self, at: Int) -> Segment {
-  Segment { from: @points[at].spot, to: @points[following(at, @points.size)].spot }
-}
-
-spec fn Outline.edges(self) -> [Segment] { range_list(0, @points.size).map(at => @edge(at)) }
-
-// This leaves just one list of outlines that a Growth can have.
-spec fn Growth.is_shown_by(self, outlines: [Outline]) -> Bool {
-  show(outlines, @loops) and every outline in outlines { @has_ages_of(outline) }
-}
-
-spec fn Growth.has_ages_of(self, outline: Outline) -> Bool {
-  every point in outline.points {
-    @ancestry(point.id) is some(ancestry) and point.age == @tick_count() - ancestry.born
-  }
-}
-
-spec fn show(outlines: [Outline], loops: Loops) -> Bool {
-  outlines.size == loops.laps.size
-    and every number, outline in outlines { outline.shows(loops, number) }
-}
-
-// The outline has just the points of this loop, in order, each at its spot.
-spec fn Outline.shows(self, loops: Loops, loop_number: Int) -> Bool {
-  loops.laps.get(loop_number) is some(lap)
-    and @ids() == lap
-    and every point in @points { point.spot == loops.nodes[point.id].spot }
-}
-
-// Each outline keeps its surviving points in order, and its other points have never been seen
-// before.
-spec fn stay_in_order(was: [Outline], now: [Outline], first_new_id: Size) -> Bool {
-  opaque
-  now.size == was.size and every number, outline in was {
-    agree_on_order(outline.ids(), now[number].ids())
-      and every id in now[number].ids() { outline.ids().has(id) or id >= first_new_id }
-  }
-}
-
-// Nothing has got into or out of an outline, and no outline has got into or out of a closed
-// boundary.
-spec fn stay_on_their_sides(was: [Outline], now: [Outline], walls: SegmentIndex) -> Bool {
-  opaque
-  now.size == was.size and every number, outline in was {
-    (before, after) = (outline.edges(), now[number].edges())
-    every other in 0..was.size {
-      other == number or is_on_the_same_side(was[other], before, now[other], after)
-    }
-      and every id: Size {
-        if walls.get(id) is some(wall) {
-          surrounds(before, wall.from) == surrounds(after, wall.from)
-        }
-      }
-      and every fence: List<Segment> {
-        if is_fence(fence, walls) { is_on_the_same_side(outline, fence, now[number], fence) }
-      }
-  }
-}
-
-// All of an outline's points are on the side of a closed line where all of its points were.
-spec fn is_on_the_same_side(
-  was: Outline,
-  old_line: [Segment],
-  now: Outline,
-  line: [Segment],
-) -> Bool {
-  every old_point in was.points {
-    every point in now.points {
-      surrounds(line, point.spot) == surrounds(old_line, old_point.spot)
-    }
-  }
-}
-
-// Each outline is a closed line of three or more points that never meets itself or another.
-spec fn are_uncrossed(outlines: [Outline]) -> Bool {
-  opaque
-  every number, outline in outlines {
-    outline.is_simple() and every earlier in 0..number { outline.is_apart_from(outlines[earlier]) }
-  }
-}
-
-// Edges that follow each other share just their joint, and other edges share nothing.
-spec fn Outline.is_simple(self) -> Bool {
-  count = @points.size
-  count >= 3 and every i in 0..count {
-    @edge(i).from != @edge(i).to
-      and share_just_their_joint(@edge(i), @edge(following(i, count)))
-      and every j in 0..count {
-        i == j
-          or j == following(i, count)
-          or i == following(j, count)
-          or share_nothing(@edge(i), @edge(j))
-      }
-  }
-}
-
-spec fn Outline.is_apart_from(self, other: Outline) -> Bool {
-  every i in 0..@points.size {
-    every j in 0..other.points.size { share_nothing(@edge(i), other.edge(j)) }
-  }
-}
-
-// No outline shares a point with any of the first `count` walls.
-spec fn miss_walls(outlines: [Outline], walls: SegmentIndex, count: Size) -> Bool {
-  opaque
-  every outline in outlines {
-    every at in 0..outline.points.size {
-      every id in 0..count {
-        walls.get(id) is some(wall) and share_nothing(outline.edge(at), wall)
-      }
-    }
-  }
 }
