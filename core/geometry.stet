@@ -18,6 +18,19 @@ pub fn Spot.squared_distance_to(self, other: Spot) -> i128 {
 
 pub fn Segment.dot(spot: Spot) -> Segment { Segment { from: spot, to: spot } }
 
+// The segments of a closed line. The last one joins its last spot to its first.
+pub fn sides_of(spots: [Spot]) -> List<Segment> {
+  List.filled_by(spots.size, at => Segment {
+    from: spots[at],
+    to: spots[following(at, spots.size)],
+  })
+}
+
+// The position after `at`, on a closed line of `count` spots.
+pub fn following(at: Size, count: Size) -> Size {
+  if at + 1 == count { 0 } else { at + 1 }
+}
+
 pub fn Segment.bounds(self) -> Bounds {
   Bounds {
     min_x: min(@from.x, @to.x),

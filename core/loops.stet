@@ -2,7 +2,7 @@
 
 part proofs/order, proofs/sides
 
-import ./geometry { Segment, Spot, meet, surrounds }
+import ./geometry { Segment, Spot, following, meet, sides_of, surrounds }
 import ./segment_index { SegmentIndex }
 import ./sheet { Path, Refusal, Sheet }
 
@@ -152,7 +152,7 @@ pub fn Loops.add_loop(edit self, spots: [Spot]) fails Refusal {
   if spots.size < 3 { fail :too_few_points }
 
   first = @nodes.size
-  @sheet.add_edges(first, sides(spots))
+  @sheet.add_edges(first, sides_of(spots))
   @nodes.append(List.filled_by(spots.size, at => Node {
     spot: spots[at],
     previous: first + if at == 0 { spots.size - 1 } else { at - 1 },
@@ -172,7 +172,7 @@ pub fn Loops.add_boundary(edit self, spots: [Spot], is_closed: Bool) fails Refus
 
   if spots.size < 2 { fail :too_few_points }
 
-  walls = sides(spots)
+  walls = sides_of(spots)
   @sheet.add_walls(if is_closed { walls[..] } else { walls[..spots.size - 1] })
 }
 
@@ -276,17 +276,6 @@ pub fn Loops.all_points(self) -> List<Size> {
 
 fn path_via(from: Spot, via: Spot, to: Spot) -> Path {
   Path { first: Segment { from, to: via }, second: Segment { from: via, to } }
-}
-
-fn following(at: Size, count: Size) -> Size {
-  if at + 1 == count { 0 } else { at + 1 }
-}
-
-fn sides(spots: [Spot]) -> List<Segment> {
-  List.filled_by(spots.size, at => Segment {
-    from: spots[at],
-    to: spots[following(at, spots.size)],
-  })
 }
 
 // The sheet lets two edges meet if one ends where the other starts. Only one edge starts at any

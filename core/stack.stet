@@ -2,7 +2,7 @@
 
 import ./cover { Cover }
 import ./cuts { Cutter }
-import ./geometry { Segment, Spot }
+import ./geometry { Spot, sides_of }
 import ./plot_check { are_untangled, check_untangled }
 import ./route
 import ./strokes { Stroke }
@@ -84,7 +84,7 @@ fn visible_strokes(layers: [Cutout], settings: PlotSettings) -> List<Stroke> {
   var drawn = List<Stroke>(), in_front = Cover(settings.gap)
   for depth, cutout in layers {
     pen = pen_for(depth, layers.size, settings.pens)
-    outlines = cutout.polygons.map(polygon => edges_of(polygon))
+    outlines = cutout.polygons.map(polygon => sides_of(polygon))
     edges = outlines.flat_map(outline => outline)
     var cutter = Cutter(edges)
     for loop_number, outline in outlines {
@@ -99,13 +99,6 @@ fn visible_strokes(layers: [Cutout], settings: PlotSettings) -> List<Stroke> {
   }
 
   drawn
-}
-
-fn edges_of(polygon: [Spot]) -> List<Segment> {
-  List.filled_by(polygon.size, at => Segment {
-    from: polygon[at],
-    to: polygon[(at + 1) % polygon.size],
-  })
 }
 
 fn Cutout.shift(edit self, depth: Size, settings: PlotSettings) fails BadPlot {
