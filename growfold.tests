@@ -4,11 +4,9 @@ import ./core/figures {
   roomy_loop, star, traced, turns,
 }
 import ./core/plain { spots, square }
-
-const small = Settings { spacing: 20 }
-
-fn Growth.polygons(self) -> List<List<Spot>> {
-  @outlines().map(outline => outline.points.map(point => point.spot))
+import ./tests/helpers/drawings {
+  expect_to_keep_pace, grown, length_of, planted, points_of, polygon_of, polygons_of, small,
+  spots_of, usual,
 }
 
 test "loops come back as they were given, with ids in order" {
@@ -16,19 +14,18 @@ test "loops come back as they were given, with ids in order" {
   expect growth.outlines() == []
   expect growth.add_loop(square(0, 0, 100)) == 0
   expect growth.add_loop(square(10, 10, 5).reversed()) == 1
-  expect growth.polygons() == [square(0, 0, 100), square(10, 10, 5).reversed()]
+  expect polygons_of(growth) == [square(0, 0, 100), square(10, 10, 5).reversed()]
   expect growth.outlines()[1].points.map(point => Int(point.id)) == [4, 5, 6, 7]
 }
 
 test "a loop's repeated spots are left out" {
-  var growth = Growth(small)
-  _ = growth.add_loop(spots([(0, 0), (0, 0), (9, 0), (9, 9), (9, 9), (0, 9), (0, 0), (0, 0)]))
-  expect growth.polygons() == [square(0, 0, 9)]
+  start = spots([(0, 0), (0, 0), (9, 0), (9, 9), (9, 9), (0, 9), (0, 0), (0, 0)])
+  growth = planted([start], small)
+  expect polygons_of(growth) == [square(0, 0, 9)]
 }
 
 test "a bad loop or boundary is refused with its reason, and changes nothing" {
-  var growth = Growth(small)
-  _ = growth.add_loop(square(0, 0, 10))
+  var growth = planted([square(0, 0, 10)], small)
   growth.add_boundary(spots([(50, -50), (50, 50)]), false)
   before = copy growth
 
@@ -70,8 +67,7 @@ test "a heart is refused if it's so finely drawn that its cusp rounds to a line"
 }
 
 test "only a closed boundary has a wall from its last spot to its first" {
-  var growth = Growth(small)
-  _ = growth.add_loop(square(0, 0, 10))
+  var growth = planted([square(0, 0, 10)], small)
   around_a_corner = spots([(-20, 5), (20, 40), (20, 5)])
   expect growth.add_boundary(around_a_corner, true) fails :meets_outline
   expect growth.add_boundary(around_a_corner, false) succeeds
@@ -108,36 +104,32 @@ test "a spacing that the grid can't draw is refused" {
 }
 
 test "crowded loops push each other apart" {
-  var growth = Growth(small)
-  _ = growth.add_loop(square(0, 0, 30))
-  _ = growth.add_loop(square(31, 0, 30))
+  var growth = planted([square(0, 0, 30), square(31, 0, 30)], small)
   for _ in 0..200 { growth.tick(_ => 0.0) }
 
-  polygons = growth.polygons()
+  polygons = polygons_of(growth)
   expect polygons[0].all(left => polygons[1].all(right => right.x - left.x >= 18))
 }
 
 test "a boundary pushes a loop away" {
-  var growth = Growth(small)
-  _ = growth.add_loop(square(1, 0, 30))
+  var growth = planted([square(1, 0, 30)], small)
   growth.add_boundary(spots([(0, -1000), (0, 1000)]), false)
   for _ in 0..200 { growth.tick(_ => 0.0) }
-  expect growth.polygons()[0].all(spot => spot.x >= 18)
+  expect polygon_of(growth).all(spot => spot.x >= 18)
 }
 
 test "a loop that's left alone keeps its size" {
-  var growth = Growth(small)
-  _ = growth.add_loop(square(0, 0, 1000))
+  var growth = planted([square(0, 0, 1000)], small)
   for _ in 0..200 { growth.tick(_ => 0.0) }
   for at, corner in square(0, 0, 1000) {
-    expect Vector.at(growth.polygons()[0][at]).minus(Vector.at(corner)).length() < 10.0
+    expect Vector.at(polygon_of(growth)[at]).minus(Vector.at(corner)).length() < 10.0
   }
 }
 
 // Runs one tick, and checks it against the rules by plain means. `fences` are closed boundaries.
 fn tick_and_check(edit growth: Growth, fences: [List<Spot>], rate_at: fn(Spot) -> F64) {
   before = growth.outlines()
-  was = growth.polygons()
+  was = polygons_of(growth)
   var asked = List<Spot>(), fertile = Set<Spot>()
   growth.tick(spot => {
     rate = rate_at(spot)
@@ -147,7 +139,7 @@ fn tick_and_check(edit growth: Growth, fences: [List<Spot>], rate_at: fn(Spot) -
   })
 
   check_questions(growth, asked)
-  now = growth.polygons()
+  now = polygons_of(growth)
   expect now.size == was.size
   for number, outline in growth.outlines() {
     expect plain.is_simple(now[number])
@@ -202,19 +194,13 @@ fn check_ages_and_parents(growth: Growth, before: Outline, now: Outline) {
   }
 }
 
-fn Growth.point_count(self) -> Int { @outlines().sum(outline => outline.points.size) }
-
 test "nested loops fill a pen around an island and a post, and keep every rule" {
   set_time_limit(120s)
   fences = [square(0, 0, 150), square(100, 100, 10), spots([(60, 100), (60, 100)])]
-  var growth = Growth(small)
-  for fence in fences { growth.add_boundary(fence, true) }
-  for polygon in [square(10, 10, 60), square(30, 30, 15), square(90, 20, 20).reversed()] {
-    _ = growth.add_loop(polygon)
-  }
-
+  starts = [square(10, 10, 60), square(30, 30, 15), square(90, 20, 20).reversed()]
+  var growth = planted(starts, small, fences)
   for _ in 0..200 { tick_and_check(edit growth, fences, _ => 4.0) }
-  expect growth.point_count() > 100
+  expect points_of(growth).size > 100
 }
 
 type Spacing = i32 where 4 <= it <= 12
@@ -252,8 +238,8 @@ test "calls in any order keep every rule, and refused ones leave no trace" (
   seed: u64,
 ) {
   settings = Settings { spacing: 6, seed, ticks_per_ring: 2 }
-  var growth = planted(square(10, 10, 12), settings)
-  var twin = planted(square(10, 10, 12), settings), fences = List<List<Spot>>()
+  var growth = planted([square(10, 10, 12)], settings)
+  var twin = planted([square(10, 10, 12)], settings), fences = List<List<Spot>>()
   for call in calls + [Call.run] {
     match call {
       :draw(shape, dx, dy) => {
@@ -286,15 +272,13 @@ test "loops at the corners of the grid keep every rule, at any spacing" {
 
 test "nothing grows at a rate that isn't above zero" {
   rate = each(0.0, -0.0, -1.0, -F64.infinity(), 0.0 / 0.0)
-  var growth = Growth(small)
-  _ = growth.add_loop(square(0, 0, 500))
+  var growth = planted([square(0, 0, 500)], small)
   for _ in 0..50 { growth.tick(_ => rate) }
-  expect growth.point_count() == 4
+  expect points_of(growth).size == 4
 }
 
 test "a long edge finds a small patch of growth that's far from its middle" {
-  var growth = Growth(small)
-  _ = growth.add_loop(square(0, 0, 1000))
+  var growth = planted([square(0, 0, 1000)], small)
   for _ in 0..100 {
     tick_and_check(edit growth, [], spot => if 100 < spot.x < 200 and spot.y < 99 {
       1.0
@@ -303,37 +287,28 @@ test "a long edge finds a small patch of growth that's far from its middle" {
     })
   }
 
-  expect growth.point_count() > 10
-}
-
-fn grown(settings: Settings, ticks: Int, rate: F64) -> Growth {
-  var growth = Growth(settings)
-  _ = growth.add_loop(square(0, 0, 40))
-  for _ in 0..ticks { growth.tick(_ => rate) }
-  growth
+  expect points_of(growth).size > 10
 }
 
 test "a higher rate grows more" {
-  counts = [0.1, 1.0, 3.0].map(rate => grown(small, 100, rate).point_count())
+  counts = [0.1, 1.0, 3.0].map(rate => points_of(grown([square(0, 0, 40)], 100, rate, small)).size)
   expect counts[0] < counts[1] < counts[2]
 }
 
 test "the seed decides the drawing" {
-  drawings = [u64(1), 1, 2].map(seed => grown(Settings { ..small, seed }, 50, 2.0).outlines())
-  expect drawings[0] == drawings[1] and drawings[0] != drawings[2]
+  runs = [u64(1), 1, 2].map(seed => grown([square(0, 0, 40)], 50, 2.0, Settings { ..small, seed }))
+  expect runs[0].outlines() == runs[1].outlines() and runs[0].outlines() != runs[2].outlines()
 }
 
 test "a full pen settles down, with room between its lines" {
   set_time_limit(120s)
-  var growth = Growth(small)
-  growth.add_boundary(square(-50, -50, 140), true)
-  _ = growth.add_loop(square(0, 0, 40))
+  var growth = planted([square(0, 0, 40)], small, [square(-50, -50, 140)])
   for _ in 0..600 { growth.tick(_ => 3.0) }
-  full = growth.point_count()
+  full = points_of(growth).size
   for _ in 0..600 { growth.tick(_ => 3.0) }
-  expect full > 80 and growth.point_count() < full * 11 / 10
+  expect full > 80 and points_of(growth).size < full * 11 / 10
 
-  polygon = growth.polygons()[0].map(spot => Vector.at(spot))
+  polygon = polygon_of(growth).map(spot => Vector.at(spot))
   for i, a in polygon {
     for j in i + 5..min(polygon.size, i + polygon.size - 4) {
       expect a.minus(polygon[j]).length() > 10.0
@@ -342,8 +317,8 @@ test "a full pen settles down, with room between its lines" {
 }
 
 test "of two points that are squeezed together, the younger is removed" {
-  var growth = Growth(Settings { spacing: 400 })
-  _ = growth.add_loop(spots([(0, 0), (1000, 0), (1001, 0), (2000, 0), (1000, 2000), (0, 1)]))
+  start = spots([(0, 0), (1000, 0), (1001, 0), (2000, 0), (1000, 2000), (0, 1)])
+  var growth = planted([start], Settings { spacing: 400 })
   tick_and_check(edit growth, [], _ => 0.0)
   expect growth.outlines()[0].points.map(point => Int(point.id)) == [0, 1, 3, 4]
 }
@@ -351,24 +326,21 @@ test "of two points that are squeezed together, the younger is removed" {
 test "a starting point is removed if it's under an eighth of the spacing, or 2, from an older one" {
   (spacing, limit) = each((i32(400), i32(50)), (8, 2))
   gap = each(limit - 1, limit)
-  var growth = Growth(Settings { spacing })
-  _ = growth.add_loop(spots([(0, 0), (gap, 0), (4000, 0), (0, 4000)]))
+  var growth = planted([spots([(0, 0), (gap, 0), (4000, 0), (0, 4000)])], Settings { spacing })
   growth.tick(_ => 0.0)
-  expect growth.point_count() == if gap < limit { 3 } else { 4 }
+  expect points_of(growth).size == if gap < limit { 3 } else { 4 }
 }
 
 test "a starting edge splits at any rate if it's over half the spacing, and over 4" {
   (spacing, limit) = each((i32(400), i32(200)), (4, 4))
   side = each(limit - 1, limit + 1)
-  var growth = Growth(Settings { spacing })
-  _ = growth.add_loop(square(0, 0, side))
+  var growth = planted([square(0, 0, side)], Settings { spacing })
   growth.tick(_ => 1e-9)
-  expect growth.point_count() == if side > limit { 8 } else { 4 }
+  expect points_of(growth).size == if side > limit { 8 } else { 4 }
 }
 
 test "a point's ancestry leads back to a starting edge" {
-  var growth = Growth(small)
-  _ = growth.add_loop(square(0, 0, 1000))
+  var growth = planted([square(0, 0, 1000)], small)
 
   // The first tick only splits the bottom edge, and the second splits both of its halves.
   for _ in 0..2 {
@@ -390,7 +362,7 @@ test "a loop that's added later starts at age 0, and a removed point keeps its a
   expect growth.outlines()[0].points.all(point => point.age == 0)
 
   growth.tick(_ => 0.0)
-  expect growth.point_count() == 3
+  expect points_of(growth).size == 3
   expect growth.ancestry(1) == Ancestry { born: 3, parents: none, generation: 0, founder: 1 }
 }
 
@@ -412,59 +384,43 @@ test "a later boundary may cross a ring and another boundary, and the rings stay
   _ = growth.add_loop(square(0, 0, 1000))
   for _ in 0..200 { growth.tick(_ => 0.0) }
   rings = copy growth.rings()
-  expect rings[0].outlines[0].points.map(point => point.spot)
-    == spots([(10, 0), (1000, 0), (1000, 1000), (10, 1000)])
-  expect growth.polygons() == [square(137, 0, 1000)]
+  expect spots_of(rings[0].outlines[0]) == spots([(10, 0), (1000, 0), (1000, 1000), (10, 1000)])
+  expect polygons_of(growth) == [square(137, 0, 1000)]
 
   expect growth.add_boundary(spots([(-50, 500), (50, 500)]), false) succeeds
   expect growth.rings() == rings
 }
 
 test "keeping rings doesn't change the drawing, and none are kept unless they're asked for" {
-  without = grown(small, 30, 2.0)
+  without = grown([square(0, 0, 40)], 30, 2.0, small)
+  with_rings = grown([square(0, 0, 40)], 30, 2.0, Settings { ..small, ticks_per_ring: 4 })
   expect without.rings().is_empty()
-  expect grown(Settings { ..small, ticks_per_ring: 4 }, 30, 2.0).outlines() == without.outlines()
+  expect with_rings.outlines() == without.outlines()
 }
 
 test "a loop that's much smaller than the spacing still grows" {
-  var growth = Growth(Settings { spacing: each(10, 100) })
-  _ = growth.add_loop(square(0, 0, each(1, 5, 30)))
+  var growth = planted([square(0, 0, each(1, 5, 30))], Settings { spacing: each(10, 100) })
   for _ in 0..250 { growth.tick(_ => 3.0) }
-  expect growth.point_count() > 50
-}
-
-const usual = Settings { spacing: 110, seed: 1 }
-
-fn planted(start: [Spot], settings: Settings = usual) -> Growth {
-  var growth = Growth(settings)
-  _ = growth.add_loop(start)
-  growth
-}
-
-// The outline that a loop has after some ticks at one rate.
-fn after(start: [Spot], ticks: Int, rate: F64) -> List<Spot> {
-  var growth = planted(start)
-  for _ in 0..ticks { growth.tick(_ => rate) }
-  growth.polygons()[0]
+  expect points_of(growth).size > 50
 }
 
 test "a finely drawn circle or square doesn't lengthen at a rate of zero" {
-  expect perimeter(after(circle(360), 50, 0.0)) <= 6600.0
-  expect perimeter(after(traced(square(0, 0, 2000), () => 20.0), 50, 0.0)) <= 8400.0
+  expect length_of(grown([circle(360)], 50, 0.0)) <= 6600.0
+  expect length_of(grown([traced(square(0, 0, 2000), () => 20.0)], 50, 0.0)) <= 8400.0
 }
 
 test "a coarse circle hardly lengthens at a tiny rate" {
-  expect perimeter(after(circle(24), 50, 0.01)) <= 6612.0
+  expect length_of(grown([circle(24)], 50, 0.01)) <= 6612.0
 }
 
 test "a circle grows at about its rate, however many points it has" {
   start = circle(each(24, 360, 2000))
-  expect 1.2 <= perimeter(after(start, 50, 1.0)) / perimeter(start) <= 1.73
+  expect 1.2 <= length_of(grown([start], 50, 1.0)) / perimeter(start) <= 1.73
 }
 
 // The circle of 360, after 50 ticks in which only its right side has grown.
 fn lopsided_circle() -> List<Point> {
-  var growth = planted(circle(360))
+  var growth = planted([circle(360)])
   for _ in 0..50 {
     tick_and_check(edit growth, [], spot => if spot.x > 500 { 1.0 } else { 0.0 })
   }
@@ -479,13 +435,13 @@ test "where part of a circle grows, the rest doesn't lengthen" {
 
 test "where part of a circle grows, it folds there, and the rest stays round" {
   set_time_limit(120s)
-  var growth = planted(circle(each(60, 360)))
+  var growth = planted([circle(each(60, 360))])
   for _ in 0..150 {
     growth.tick(spot => if spot.x > 500 { 1.0 } else { 0.0 })
   }
 
   // As it was drawn, the circle turns by 180 degrees on the left, and by 120 where it grows.
-  polygon = growth.polygons()[0]
+  polygon = polygon_of(growth)
   var left = 0.0, right = 0.0
   coarse = polygon.chunks(polygon.size / 60).map(chunk => chunk[0])
   for at, angle in turns(coarse) {
@@ -504,8 +460,8 @@ test "where part of a finely drawn circle grows, it gains points there" {
 
 test "a circle has gained points by the time it has doubled, however finely it's drawn" {
   start = circle(each(24, 100, 150, 250, 360, 450, 700, 2000))
-  var growth = planted(start)
-  while perimeter(growth.polygons()[0]) < 2.0 * perimeter(start) { growth.tick(_ => 1.0) }
+  var growth = planted([start])
+  while length_of(growth) < 2.0 * perimeter(start) { growth.tick(_ => 1.0) }
   expect growth.outlines()[0].points.count(point => point.id >= start.size) > 100
 }
 
@@ -514,7 +470,7 @@ fn longest_moves(edit growth: Growth, rate_at: fn(Spot) -> F64) -> (F64, F64) {
   before = copy growth
   growth.tick(rate_at)
   var exact = 0.0, on_grid = 0.0
-  for point in growth.outlines().flat_map(outline => outline.points) {
+  for point in points_of(growth) {
     position = growth.bodies[point.id].position
 
     // Or a point that's been stopped could build up a long step without being seen to move.
@@ -551,7 +507,7 @@ test "no point moves more than an eighth of the spacing in a tick" (
 
 test "a point that's pushed hard moves just an eighth of the spacing" {
   grain = each(Grain.all)
-  var growth = planted(square(0, 0, 10 * grain.spacing), Settings { spacing: grain.spacing })
+  var growth = planted([square(0, 0, 10 * grain.spacing)], Settings { spacing: grain.spacing })
   for _ in 0..30 {
     growth.add_boundary(spots([(-1, -100_000), (-1, 100_000)]), false)
   }
@@ -571,34 +527,25 @@ table Pace | rate: F64 | ticks: Int {
 test "a loop with room is never longer than its rate allows" (grain: Grain, pace: Pace, seed: u64) {
   set_time_limit(120s)
   start = roomy_loop(F64(grain.spacing), seed)
-  var growth = planted(start, Settings { spacing: grain.spacing, seed })
-  var allowed = 1.05 * perimeter(start)
-  for _ in 0..pace.ticks {
-    growth.tick(_ => pace.rate)
-    allowed *= 1.0 + pace.rate / 100.0
-    expect perimeter(growth.polygons()[0]) <= allowed
-  }
+  var growth = planted([start], Settings { spacing: grain.spacing, seed })
+  expect_to_keep_pace(edit growth, [(pace.rate, pace.ticks)])
 }
 
 test "a loop stops lengthening when its rate drops to zero" (grain: Grain, pace: Pace, seed: u64) {
   set_time_limit(120s)
   start = roomy_loop(F64(grain.spacing), seed)
-  var growth = planted(start, Settings { spacing: grain.spacing, seed })
+  var growth = planted([start], Settings { spacing: grain.spacing, seed })
   for _ in 0..pace.ticks { growth.tick(_ => pace.rate) }
 
   // A tick moves before it asks for rates, so this one still shows the last tick's growth.
   growth.tick(_ => 0.0)
-  allowed = 1.05 * perimeter(growth.polygons()[0])
-  for _ in 0..60 {
-    growth.tick(_ => 0.0)
-    expect perimeter(growth.polygons()[0]) <= allowed
-  }
+  expect_to_keep_pace(edit growth, [(0.0, 60)])
 }
 
 test "where part of any loop grows, the rest doesn't lengthen" (grain: Grain, seed: u64) {
   set_time_limit(120s)
   start = roomy_loop(F64(grain.spacing), seed)
-  var growth = planted(start, Settings { spacing: grain.spacing, seed })
+  var growth = planted([start], Settings { spacing: grain.spacing, seed })
   for _ in 0..60 {
     growth.tick(spot => if spot.x > 2 * grain.spacing { 1.0 } else { 0.0 })
   }
@@ -618,9 +565,9 @@ test "where part of any loop grows, the rest doesn't lengthen" (grain: Grain, se
 
 test "a rate that comes and goes still adds up" {
   period = each(1, 10)
-  var growth = planted(circle(60))
+  var growth = planted([circle(60)])
   for tick in 0..300 { growth.tick(_ => F64(tick / period % 2)) }
-  expect perimeter(growth.polygons()[0]) > 2.0 * perimeter(circle(60))
+  expect length_of(growth) > 2.0 * perimeter(circle(60))
 }
 
 // Some ticks at one rate. Short fast spells leave the most growth to be withheld.
@@ -642,62 +589,54 @@ test "a loop with room is never longer than its changing rates allow" (
 ) {
   set_time_limit(120s)
   start = roomy_loop(F64(grain.spacing), seed)
-  var growth = planted(start, Settings { spacing: grain.spacing, seed })
-  var allowed = 1.05 * perimeter(start)
+  var growth = planted([start], Settings { spacing: grain.spacing, seed })
 
   // The last two spells withhold whatever is left, and then release it.
-  for spell in spells + [Spell.blink, :creep] {
-    for _ in 0..spell.ticks {
-      growth.tick(_ => spell.rate)
-      allowed *= 1.0 + spell.rate / 100.0
-      expect perimeter(growth.polygons()[0]) <= allowed
-    }
-  }
+  all_spells = spells + [Spell.blink, :creep]
+  expect_to_keep_pace(edit growth, all_spells.map(spell => (spell.rate, spell.ticks)))
 }
 
 test "withheld growth waits for a rate above zero, and is then released just once" {
   set_time_limit(120s)
   start = circle(each(60, 360))
-  var growth = planted(start)
+  var growth = planted([start])
   for _ in 0..4 { growth.tick(_ => 5.0) }
   for _ in 0..50 { growth.tick(_ => 0.0) }
-  expect perimeter(growth.polygons()[0]) < 1.05 * perimeter(start)
+  expect length_of(growth) < 1.05 * perimeter(start)
 
   asked_for = 1.05.powi(4) * perimeter(start)
   for _ in 0..5 {
     for _ in 0..100 { growth.tick(_ => 1e-9) }
     growth.tick(_ => 0.0)
-    expect perimeter(growth.polygons()[0]) <= 1.05 * asked_for
+    expect length_of(growth) <= 1.05 * asked_for
   }
 
-  expect perimeter(growth.polygons()[0]) >= 0.95 * asked_for
+  expect length_of(growth) >= 0.95 * asked_for
 }
 
 test "a full pen stays full when its rate drops to zero" {
-  var growth = planted(square(0, 0, 40), small)
+  var growth = planted([square(0, 0, 40)], small)
   growth.add_boundary(square(-50, -50, 140), true)
   for _ in 0..600 { growth.tick(_ => 3.0) }
-  full = perimeter(growth.polygons()[0])
+  full = length_of(growth)
   for _ in 0..200 { growth.tick(_ => 0.0) }
-  expect 0.95 < perimeter(growth.polygons()[0]) / full < 1.05
+  expect 0.95 < length_of(growth) / full < 1.05
 }
 
 test "a coral folds smoothly at the advised rates, even from a square" {
   set_time_limit(120s)
   (rate, ticks) = each((0.5, 700), (3.0, 200))
-  coral = after(square(0, 0, 600), ticks, rate)
+  coral = polygon_of(grown([square(0, 0, 600)], ticks, rate))
   angles = turns(coral)
   expect perimeter(coral) > 15_000.0
   expect angles.sum() / F64(angles.size) < 22.0 and angles.all(angle => angle < 80.0)
 }
 
 fn expect_to_keep_its_shape(start: [Spot]) {
-  var growth = planted(start)
+  var growth = planted([start])
   for tick in 1..=2000 {
     growth.tick(_ => 0.0)
-    if tick is 50 | 200 | 2000 {
-      expect_same_shape(start, growth.polygons()[0], usual.spacing)
-    }
+    if tick is 50 | 200 | 2000 { expect_same_shape(start, polygon_of(growth), usual.spacing) }
   }
 }
 
@@ -731,40 +670,40 @@ test "any loop with room keeps its shape, anywhere on the grid" (
   shift: i32 = if is_far_out { 2_000_000_000 } else { 0 }
   start =
     roomy_loop(F64(grain.spacing), seed).map(spot => Spot { x: spot.x + shift, y: spot.y - shift })
-  var growth = planted(start, Settings { spacing: grain.spacing, seed })
+  var growth = planted([start], Settings { spacing: grain.spacing, seed })
   if is_nudged { growth.tick(_ => 0.01) }
   for _ in 0..500 { growth.tick(_ => 0.0) }
-  expect_same_shape(start, growth.polygons()[0], grain.spacing)
+  expect_same_shape(start, polygon_of(growth), grain.spacing)
 }
 
 test "a spike stays as it was drawn, however sharp it is" {
   set_time_limit(120s)
   step = each(19.0, 40.0, 700.0)
   start = traced(spots([(0, 0), (each(i32(1000), 4000, 9000), 300), (0, 600)]), () => step)
-  expect furthest_from(start, after(start, 300, 0.0)) <= 1.0
+  expect furthest_from(start, polygon_of(grown([start], 300, 0.0))) <= 1.0
 }
 
 test "the corners of a shape hold while a patch of it grows" {
-  var growth = planted(if each(false, true) { traced(letter_f, () => 20.0) } else { letter_f })
+  var growth = planted([if each(false, true) { traced(letter_f, () => 20.0) } else { letter_f }])
   for _ in 0..50 {
     growth.tick(spot => if spot.x < 300 and 1400 < spot.y < 1800 { 3.0 } else { 0.0 })
   }
 
-  expect perimeter(growth.polygons()[0]) > perimeter(letter_f) + 200.0
-  expect furthest_from(growth.polygons()[0], letter_f) <= 110.0
-  expect turns(growth.polygons()[0]).count(angle => 80.0 < angle < 100.0) >= letter_f.size
+  expect length_of(growth) > perimeter(letter_f) + 200.0
+  expect furthest_from(polygon_of(growth), letter_f) <= 110.0
+  expect turns(polygon_of(growth)).count(angle => 80.0 < angle < 100.0) >= letter_f.size
 }
 
 test "the sides of a narrow slot push each other apart at a rate of zero" {
   slot = spots([(2000, 980), (500, 980), (500, 1020), (2000, 1020), (2000, 2000), (0, 2000)])
   corners = spots([(0, 0), (2000, 0)]) + slot
-  opened = after(traced(corners, () => 40.0), 200, 0.0)
+  opened = polygon_of(grown([traced(corners, () => 40.0)], 200, 0.0))
   expect opened.all(spot => spot.x < 1000 or (spot.y - 1000).abs() > 50)
 }
 
 test "a spike isn't taken for a slot where the grid makes its sides uneven" {
   start = traced(spots([(0, 0), (each(i32(130), 170), 37), (-5, 24)]), () => 6.6)
-  var growth = planted(start, Settings { spacing: 4 })
+  var growth = planted([start], Settings { spacing: 4 })
   for _ in 0..300 { growth.tick(_ => 0.0) }
-  expect growth.polygons()[0] == start
+  expect polygon_of(growth) == start
 }

@@ -3,6 +3,7 @@
 import ../growfold { Growth, Settings, Spot }
 import ../core/figures { Grain, distance, expect_same_shape, perimeter, roomy_loop, turns }
 import ../core/plain { spots, square }
+import ./helpers/drawings { expect_to_keep_pace, length_of, polygon_of }
 
 // One loop to watch, with a boundary on its left, a still loop on its right, and a pen above it
 // where two corals grow. One coral is older than the loop, and the other is younger.
@@ -31,14 +32,14 @@ fn Scene.new(spacing: i32, clearance: i32, seed: u64) -> Scene {
   Scene { first_id: growth.outlines()[number].points[0].id, growth, start, number, pen_floor }
 }
 
-// The pen grows fast, whatever the rate is outside it.
 fn Scene.tick(edit self, rate_at: fn(Spot) -> F64) {
   pen_floor = @pen_floor
-  @growth.tick(spot => if spot.y < pen_floor { 3.0 } else { rate_at(spot) })
+  @growth.tick(spot => busy_rate(pen_floor, spot, rate_at(spot)))
 }
 
-fn Scene.polygon(self, number: Size) -> List<Spot> {
-  @growth.outlines()[number].points.map(point => point.spot)
+// The pen grows fast, whatever the rate is outside it.
+fn busy_rate(pen_floor: i32, spot: Spot, outside: F64) -> F64 {
+  if spot.y < pen_floor { 3.0 } else { outside }
 }
 
 test "a late loop keeps its shape with other lines just two spacings away" (
@@ -47,29 +48,27 @@ test "a late loop keeps its shape with other lines just two spacings away" (
 ) {
   set_time_limit(120s)
   var scene = Scene(grain.spacing, 2, seed)
-  (coral, neighbor) = (scene.polygon(0), scene.polygon(1))
+  (coral, neighbor) = (polygon_of(scene.growth, 0), polygon_of(scene.growth, 1))
   for tick in 1..=200 {
     scene.tick(_ => 0.0)
     if tick is 1 | 20 | 200 {
-      expect_same_shape(scene.start, scene.polygon(scene.number), grain.spacing)
-      expect_same_shape(neighbor, scene.polygon(1), grain.spacing)
+      expect_same_shape(scene.start, polygon_of(scene.growth, scene.number), grain.spacing)
+      expect_same_shape(neighbor, polygon_of(scene.growth, 1), grain.spacing)
     }
   }
 
-  expect perimeter(scene.polygon(0)) > 1.2 * perimeter(coral)
+  expect length_of(scene.growth, 0) > 1.2 * perimeter(coral)
 }
 
 test "a late loop grows at its own rate, and not at its neighbors'" (grain: Grain, seed: u64) {
   set_time_limit(120s)
   var scene = Scene(grain.spacing, 10, seed)
-  var allowed = 1.05 * perimeter(scene.start)
-  for _ in 0..80 {
-    scene.tick(_ => 0.5)
-    allowed *= 1.005
-    expect perimeter(scene.polygon(scene.number)) <= allowed
-  }
+  pen_floor = scene.pen_floor
+  expect_to_keep_pace(edit scene.growth, [(0.5, 80)], scene.number, (spot, rate) => {
+    busy_rate(pen_floor, spot, rate)
+  })
 
-  expect perimeter(scene.polygon(scene.number)) > 1.1 * perimeter(scene.start)
+  expect length_of(scene.growth, scene.number) > 1.1 * perimeter(scene.start)
 }
 
 // A point that the loop was drawn with.

@@ -5,16 +5,16 @@ import ../core/figures { circle }
 import ../core/plain { square }
 import ../core/plot_rules { expect_every_rule, expect_thinned }
 import ../core/stack { Cutout }
+import ./helpers/drawings { planted, spots_of }
 
 fn seedlings(spacing: i32, seed: u64) -> Growth {
-  var growth = Growth(Settings { spacing, seed, ticks_per_ring: 12 })
-  _ = growth.add_loop(circle(12, 2.0 * F64(spacing)))
-  _ = growth.add_loop(square(-spacing / 2, -spacing / 2, spacing))
-  growth
+  starts = [circle(12, 2.0 * F64(spacing)), square(-spacing / 2, -spacing / 2, spacing)]
+  planted(starts, Settings { spacing, seed, ticks_per_ring: 12 })
 }
 
+// The library has one like this. Keep them apart, or one slip would change both.
 fn cutout_of(tick: Size, outlines: [Outline]) -> Cutout {
-  Cutout { tick, polygons: outlines.map(outline => outline.points.map(point => point.spot)) }
+  Cutout { tick, polygons: outlines.map(outline => spots_of(outline)) }
 }
 
 test "the stack of a coral with a hole keeps every rule" {

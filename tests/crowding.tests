@@ -4,25 +4,15 @@ import random
 import ../growfold { Growth, Settings, Spot }
 import ../core/figures { Grain, circle, distance, furthest_from, traced }
 import ../core/plain { spots, square }
-
-const usual = Settings { spacing: 110, seed: 1 }
-
-fn planted(starts: [List<Spot>], settings: Settings = usual) -> Growth {
-  var growth = Growth(settings)
-  for start in starts { _ = growth.add_loop(start) }
-  growth
-}
+import ./helpers/drawings { planted, points_of, polygon_of, polygons_of, usual }
 
 // Runs some ticks at a rate of zero, and returns how far the point that moved most has got.
 fn drift(edit growth: Growth, ticks: Int) -> F64 {
-  was = Map.of(
-    growth.outlines().flat_map(outline => outline.points),
-    point => (point.id, point.spot),
-  )
+  was = Map.of(points_of(growth), point => (point.id, point.spot))
   for _ in 0..ticks { growth.tick(_ => 0.0) }
 
   var furthest = 0.0
-  for point in growth.outlines().flat_map(outline => outline.points) {
+  for point in points_of(growth) {
     start = was.get(point.id) else panic("no point is born at a rate of zero")
     furthest = max(furthest, distance(start, point.spot))
   }
@@ -54,9 +44,7 @@ test "a boundary's corner pushes away the long side that it points at" {
   var growth = planted([square(0, 0, 2000)])
   growth.add_boundary(spots([(1000, -5), (700, -600), (1300, -600)]), true)
   for _ in 0..500 { growth.tick(_ => 0.0) }
-
-  polygon = growth.outlines()[0].points.map(point => point.spot)
-  expect furthest_from(polygon, spots([(1000, -5)])) > 100.0
+  expect furthest_from(polygon_of(growth), spots([(1000, -5)])) > 100.0
 }
 
 // The square's top is pressed by all the points of a bar that's wedged against it.
@@ -143,7 +131,7 @@ test "whatever crowds a still loop ends up clear of it, however the loop is draw
   }
 
   for _ in 0..200 { growth.tick(_ => 0.0) }
-  polygons = growth.outlines().map(outline => outline.points.map(point => point.spot))
+  polygons = polygons_of(growth)
   tip = (polygons.get(1) else spike)[0]
   expect furthest_from(polygons[0], [tip]) > 0.7 * F64(spacing)
 }

@@ -3,18 +3,12 @@
 import math { pi }
 import random
 import ../growfold { Growth, Settings, Spot }
-import ../core/figures { Grain, circle, distance, perimeter, spot_near }
-
-fn planted(dish: [Spot], start: [Spot], spacing: i32, seed: u64) -> Growth {
-  var growth = Growth(Settings { spacing, seed })
-  growth.add_boundary(dish, true)
-  _ = growth.add_loop(start)
-  growth
-}
+import ../core/figures { Grain, circle, distance, spot_near }
+import ./helpers/drawings { length_of, planted, polygon_of, usual }
 
 fn length_after(edit growth: Growth, ticks: Int, rate: F64) -> F64 {
   for _ in 0..ticks { growth.tick(_ => rate) }
-  perimeter(growth.outlines()[0].points.map(point => point.spot))
+  length_of(growth)
 }
 
 // At the least spacing, rounding to the grid changes a length by 2% or so from one tick to the
@@ -37,16 +31,16 @@ test "a circle fills a small dish, whether it begins near the wall or not" {
     (circle(90, 440.0), circle(12, 44.0), 0.5, 3300.0),
   )
 
-  var growth = planted(dish, start, 110, u64(each(1..=5)))
+  var growth = planted([start], Settings { ..usual, seed: u64(each(1..=5)) }, [dish])
   expect_to_reach(edit growth, length, rate)
 }
 
 test "a circle that all but touches a finely drawn dish comes away from it, and fills it" {
   set_time_limit(120s)
-  var growth = planted(circle(3000, 20_000.0), circle(260, 19_995.0), 5000, 1)
+  dish = circle(3000, 20_000.0)
+  var growth = planted([circle(260, 19_995.0)], Settings { ..usual, spacing: 5000 }, [dish])
   _ = length_after(edit growth, 20, 1.5)
-  expect growth.outlines()[0].points
-    .all(point => distance(point.spot, Spot { x: 0, y: 0 }) < 17_500.0)
+  expect polygon_of(growth).all(spot => distance(spot, Spot { x: 0, y: 0 }) < 17_500.0)
   expect_to_reach(edit growth, 150_000.0, 1.5)
 }
 
@@ -55,7 +49,7 @@ test "a tiny circle beside the wall fills its dish" {
   set_time_limit(120s)
   (x, y) = (i32(each(340, 380, 420)), i32(each(0, 30, 60, 90)))
   speck = circle(8, each(1.0, 3.0)).map(spot => Spot { x: spot.x + x, y: spot.y + y })
-  var growth = planted(circle(90, 440.0), speck, 110, 1)
+  var growth = planted([speck], usual, [circle(90, 440.0)])
   expect_to_reach(edit growth, 3300.0, 1.5)
 }
 

@@ -3,16 +3,14 @@
 import ../growfold { Front, Growth, PlotSettings, Settings, Spot, Stroke }
 import ../core/figures { circle, furthest_from }
 import ../core/plain { spots, square }
+import ./helpers/drawings { grown, polygon_of }
 
 const usual = PlotSettings { gap: 20, pens: 2 }
 const the_square: List<Spot> = square(0, 0, 2000)
 
 // These loops after some ticks at a rate of zero, with a ring for each tick.
 fn still(starts: [List<Spot>], ticks: Int) -> Growth {
-  var growth = Growth(Settings { spacing: 110, seed: 1, ticks_per_ring: 1 })
-  for start in starts { _ = growth.add_loop(start) }
-  for _ in 0..ticks { growth.tick(_ => 0.0) }
-  growth
+  grown(starts, ticks, 0.0, Settings { ..drawings.usual, ticks_per_ring: 1 })
 }
 
 fn shifted(shift_x: Int, shift_y: Int) -> PlotSettings {
@@ -273,7 +271,7 @@ test "spots along a straight side are dropped at any tolerance but 0, and stay i
   growth = still([square_with_middles], 0)
   expect growth.plot(thinned(0)) == [whole(square_with_middles, 0, 0)]
   expect growth.plot(thinned(1)) == [whole(the_square, 0, 0)]
-  expect growth.outlines()[0].points.map(point => point.spot) == square_with_middles
+  expect polygon_of(growth) == square_with_middles
 }
 
 test "a whole outline keeps its first spot, even in the middle of a side" {

@@ -4,6 +4,7 @@ import random
 import ../growfold { Growth, Settings, Spot }
 import ../core/figures { Grain, circle, distance_to_side, furthest_from, spot_near, traced }
 import ../core/plain { sides, spots, square }
+import ./helpers/drawings { polygon_of }
 
 // Some loops, and the lines that they began on.
 type Scene { growth: Growth, spacing: F64, starts: List<List<Spot>> = [] }
@@ -14,16 +15,12 @@ fn Scene.new(spacing: i32 = 110, seed: u64 = 1) -> Scene {
 
 fn Scene.add(edit self, start: [Spot]) {
   number = @growth.add_loop(start)
-  @starts.push(@polygon(number))
-}
-
-fn Scene.polygon(self, number: Size) -> List<Spot> {
-  @growth.outlines()[number].points.map(point => point.spot)
+  @starts.push(polygon_of(@growth, number))
 }
 
 // How many spacings a loop is from its starting line, or its starting points from the loop.
 fn Scene.moved(self, number: Size) -> F64 {
-  (start, now) = (@starts[number], @polygon(number))
+  (start, now) = (@starts[number], polygon_of(@growth, number))
   max(furthest_from(start, now), furthest_from(now, start)) / @spacing
 }
 
@@ -62,7 +59,7 @@ test "two thin loops get clear of each other, and don't travel" {
   scene.add(spots([(1100, 10), (-1450, 60), (-1410, 30)]))
   scene.add(spots([(-1440, 90), (-820, 70), (-1030, 80), (620, 90)]))
   scene.expect_to_stay(8000)
-  expect gap_between(scene.polygon(0), scene.polygon(1)) > 110.0
+  expect gap_between(polygon_of(scene.growth, 0), polygon_of(scene.growth, 1)) > 110.0
 }
 
 test "a loop gets clear of a boundary that's beside it or inside it, and doesn't travel" {
@@ -79,7 +76,7 @@ test "a loop gets clear of a boundary that's beside it or inside it, and doesn't
   scene.growth.add_boundary(wall, false)
   scene.add(start)
   scene.expect_to_stay(8000)
-  expect gap_between(scene.polygon(0), wall) > 55.0
+  expect gap_between(polygon_of(scene.growth, 0), wall) > 55.0
 }
 
 // An arc of a circle, out along one radius and back along a smaller one.
@@ -96,7 +93,7 @@ test "a thin letter C thickens, and doesn't uncurl" {
   scene.add(letter_c(1200.0, 20.0, 300.0, 15))
   scene.expect_to_stay(8000)
 
-  letter = scene.polygon(0)
+  letter = polygon_of(scene.growth, 0)
   expect furthest_from(letter[16..], [letter[8]]) > 80.0
 }
 
@@ -174,7 +171,7 @@ test "growth elsewhere doesn't let a cramped loop travel" {
     scene.growth.tick(spot => if spot.x > 5000 { 1.5 } else { 0.0 })
   }
 
-  expect scene.moved(0) <= 5.0 and scene.polygon(1).size > 20
+  expect scene.moved(0) <= 5.0 and polygon_of(scene.growth, 1).size > 20
 }
 
 // The coral is in a corridor, and only touches the nearer of the two squares that block it.
@@ -185,7 +182,7 @@ test "growth pushes still loops as far as it needs" {
   scene.add(circle(12, 200.0))
   for x in [i32(400), 1100] { scene.add(square(x, -280, 560)) }
   for _ in 0..1500 {
-    front = scene.polygon(1).min_by(spot => spot.x) else panic("a loop has spots")
+    front = polygon_of(scene.growth, 1).min_by(spot => spot.x) else panic("a loop has spots")
     scene.growth.tick(spot => if spot.x < front.x - 10 { 3.0 } else { 0.0 })
   }
 
