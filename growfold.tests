@@ -194,7 +194,7 @@ fn check_ages_and_parents(growth: Growth, before: Outline, now: Outline) {
   }
 }
 
-test "nested loops fill a pen around an island and a post, and keep every rule" {
+test "nested loops fill a dish around an island and a post, and keep every rule" {
   set_time_limit(120s)
   fences = [square(0, 0, 150), square(100, 100, 10), spots([(60, 100), (60, 100)])]
   starts = [square(10, 10, 60), square(30, 30, 15), square(90, 20, 20).reversed()]
@@ -300,7 +300,7 @@ test "the seed decides the drawing" {
   expect runs[0].outlines() == runs[1].outlines() and runs[0].outlines() != runs[2].outlines()
 }
 
-test "a full pen settles down, with room between its lines" {
+test "a full dish settles down, with room between its lines" {
   set_time_limit(120s)
   var growth = planted([square(0, 0, 40)], small, [square(-50, -50, 140)])
   for _ in 0..600 { growth.tick(_ => 3.0) }
@@ -614,7 +614,7 @@ test "withheld growth waits for a rate above zero, and is then released just onc
   expect length_of(growth) >= 0.95 * asked_for
 }
 
-test "a full pen stays full when its rate drops to zero" {
+test "a full dish stays full when its rate drops to zero" {
   var growth = planted([square(0, 0, 40)], small)
   growth.add_boundary(square(-50, -50, 140), true)
   for _ in 0..600 { growth.tick(_ => 3.0) }

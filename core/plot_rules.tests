@@ -15,13 +15,13 @@ pub fn expect_every_rule(cutouts: [Cutout], settings: PlotSettings, plot: [Strok
   for k, cutout in if settings.front is :oldest { copy cutouts } else { cutouts.reversed() } {
     layer = moved(cutout, k * settings.shift_x, k * settings.shift_y)
     edges = layer.polygons.flat_map(polygon => sides(polygon))
-    scene = Scene { in_front, edges, gap: settings.gap }
+    obstacles = Obstacles { in_front, edges, gap: settings.gap }
     for number, polygon in layer.polygons {
       own = plot.filter(stroke => stroke.tick == layer.tick and stroke.loop_number == number)
       seen += own.size
       expect own.all(stroke => stroke.pen == k * settings.pens / cutouts.size)
       expect own.all(stroke => follows(stroke.spots, polygon))
-      scene.expect_just_the_visible(polygon, own)
+      obstacles.expect_just_the_visible(polygon, own)
     }
 
     in_front.push(layer)
@@ -131,9 +131,9 @@ fn follows(line: [Spot], polygon: [Spot]) -> Bool {
 fn range_of(from: Int, to: Int) -> List<Int> { List.filled_by(to - from, i => from + i) }
 
 // What one layer's lines have to keep off. `edges` are its own.
-type Scene { in_front: List<Cutout>, edges: List<Segment>, gap: Int }
+type Obstacles { in_front: List<Cutout>, edges: List<Segment>, gap: Int }
 
-fn Scene.expect_just_the_visible(self, polygon: [Spot], own: [Stroke]) {
+fn Obstacles.expect_just_the_visible(self, polygon: [Spot], own: [Stroke]) {
   drawn = own.flat_map(stroke => segments_of(stroke.spots))
   expect not drawn.any(segment => @hides_some_of(segment))
 
@@ -162,7 +162,7 @@ fn Scene.expect_just_the_visible(self, polygon: [Spot], own: [Stroke]) {
 }
 
 // This is exact. The floats only skip the edges that are plainly far away.
-fn Scene.hides_some_of(self, segment: Segment) -> Bool {
+fn Obstacles.hides_some_of(self, segment: Segment) -> Bool {
   reach = F64(@gap) + distance(segment.from, segment.to) + 1.0
   @is_inside(segment.from) or @in_front.any(layer => layer.polygons.any(polygon => {
     sides(polygon).any(edge => {
@@ -171,12 +171,12 @@ fn Scene.hides_some_of(self, segment: Segment) -> Bool {
   }))
 }
 
-fn Scene.is_inside(self, spot: Spot) -> Bool {
+fn Obstacles.is_inside(self, spot: Spot) -> Bool {
   @in_front.any(layer => layer.polygons.count(polygon => plain.surrounds(polygon, spot)) % 2 == 1)
 }
 
 // A place is under three units from being hidden, or from two lines of its own layer.
-fn Scene.may_leave_out(self, x: F64, y: F64) -> Bool {
+fn Obstacles.may_leave_out(self, x: F64, y: F64) -> Bool {
   @in_front.any(layer => layer.polygons.any(polygon => {
     sides(polygon).any(edge => distance_to_side_from(x, y, edge) < F64(@gap) + 3.0)
   }))

@@ -5,41 +5,41 @@ import ../core/figures { Grain, distance, expect_same_shape, perimeter, roomy_lo
 import ../core/plain { spots, square }
 import ./helpers/drawings { expect_to_keep_pace, length_of, polygon_of }
 
-// One loop to watch, with a boundary on its left, a still loop on its right, and a pen above it
+// One loop to watch, with a boundary on its left, a still loop on its right, and a dish above it
 // where two corals grow. One coral is older than the loop, and the other is younger.
-type Scene { growth: Growth, start: List<Spot>, number: Size, first_id: Size, pen_floor: i32 }
+type BusySheet { growth: Growth, start: List<Spot>, number: Size, first_id: Size, dish_floor: i32 }
 
 // The other lines are more than `clearance` spacings from the loop.
-fn Scene.new(spacing: i32, clearance: i32, seed: u64) -> Scene {
+fn BusySheet.new(spacing: i32, clearance: i32, seed: u64) -> BusySheet {
   start = roomy_loop(F64(spacing), seed)
   gap = clearance * spacing + 1
   left = (start.min_by(spot => spot.x) else panic("a loop has spots")).x - gap
   right = start.max_by(spot => spot.x) else panic("a loop has spots")
   top = start.min_by(spot => spot.y) else panic("a loop has spots")
-  (pen_left, pen_floor) = (top.x - 3 * spacing, top.y - gap)
+  (dish_left, dish_floor) = (top.x - 3 * spacing, top.y - gap)
 
   var growth = Growth(Settings { spacing, seed, ticks_per_ring: 25 })
-  growth.add_boundary(square(pen_left, pen_floor - 6 * spacing, 6 * spacing), true)
-  _ = growth.add_loop(square(pen_left + spacing, pen_floor - 5 * spacing, 2 * spacing))
+  growth.add_boundary(square(dish_left, dish_floor - 6 * spacing, 6 * spacing), true)
+  _ = growth.add_loop(square(dish_left + spacing, dish_floor - 5 * spacing, 2 * spacing))
   _ = growth.add_loop(square(right.x + gap, right.y, 5 * spacing))
   for _ in 0..10 + seed % 20 {
-    growth.tick(spot => if spot.y < pen_floor { 1.0 } else { 0.0 })
+    growth.tick(spot => if spot.y < dish_floor { 1.0 } else { 0.0 })
   }
 
   number = growth.add_loop(start)
-  growth.add_boundary(spots([(left, pen_floor), (left, 99 * spacing)]), false)
-  _ = growth.add_loop(square(pen_left + 5 * spacing, pen_floor - spacing, spacing / 2))
-  Scene { first_id: growth.outlines()[number].points[0].id, growth, start, number, pen_floor }
+  growth.add_boundary(spots([(left, dish_floor), (left, 99 * spacing)]), false)
+  _ = growth.add_loop(square(dish_left + 5 * spacing, dish_floor - spacing, spacing / 2))
+  BusySheet { first_id: growth.outlines()[number].points[0].id, growth, start, number, dish_floor }
 }
 
-fn Scene.tick(edit self, rate_at: fn(Spot) -> F64) {
-  pen_floor = @pen_floor
-  @growth.tick(spot => busy_rate(pen_floor, spot, rate_at(spot)))
+fn BusySheet.tick(edit self, rate_at: fn(Spot) -> F64) {
+  dish_floor = @dish_floor
+  @growth.tick(spot => busy_rate(dish_floor, spot, rate_at(spot)))
 }
 
-// The pen grows fast, whatever the rate is outside it.
-fn busy_rate(pen_floor: i32, spot: Spot, outside: F64) -> F64 {
-  if spot.y < pen_floor { 3.0 } else { outside }
+// The dish grows fast, whatever the rate is outside it.
+fn busy_rate(dish_floor: i32, spot: Spot, outside: F64) -> F64 {
+  if spot.y < dish_floor { 3.0 } else { outside }
 }
 
 test "a late loop keeps its shape with other lines just two spacings away" (
@@ -47,28 +47,28 @@ test "a late loop keeps its shape with other lines just two spacings away" (
   seed: u64,
 ) {
   set_time_limit(120s)
-  var scene = Scene(grain.spacing, 2, seed)
-  (coral, neighbor) = (polygon_of(scene.growth, 0), polygon_of(scene.growth, 1))
+  var busy = BusySheet(grain.spacing, 2, seed)
+  (coral, neighbor) = (polygon_of(busy.growth, 0), polygon_of(busy.growth, 1))
   for tick in 1..=200 {
-    scene.tick(_ => 0.0)
+    busy.tick(_ => 0.0)
     if tick is 1 | 20 | 200 {
-      expect_same_shape(scene.start, polygon_of(scene.growth, scene.number), grain.spacing)
-      expect_same_shape(neighbor, polygon_of(scene.growth, 1), grain.spacing)
+      expect_same_shape(busy.start, polygon_of(busy.growth, busy.number), grain.spacing)
+      expect_same_shape(neighbor, polygon_of(busy.growth, 1), grain.spacing)
     }
   }
 
-  expect length_of(scene.growth, 0) > 1.2 * perimeter(coral)
+  expect length_of(busy.growth, 0) > 1.2 * perimeter(coral)
 }
 
 test "a late loop grows at its own rate, and not at its neighbors'" (grain: Grain, seed: u64) {
   set_time_limit(120s)
-  var scene = Scene(grain.spacing, 10, seed)
-  pen_floor = scene.pen_floor
-  expect_to_keep_pace(edit scene.growth, [(0.5, 80)], scene.number, (spot, rate) => {
-    busy_rate(pen_floor, spot, rate)
+  var busy = BusySheet(grain.spacing, 10, seed)
+  dish_floor = busy.dish_floor
+  expect_to_keep_pace(edit busy.growth, [(0.5, 80)], busy.number, (spot, rate) => {
+    busy_rate(dish_floor, spot, rate)
   })
 
-  expect length_of(scene.growth, scene.number) > 1.1 * perimeter(scene.start)
+  expect length_of(busy.growth, busy.number) > 1.1 * perimeter(busy.start)
 }
 
 // A point that the loop was drawn with.
@@ -76,13 +76,13 @@ data Survivor { was: Spot, now: Spot }
 
 // Grows the right side of the loop, and returns its points in order, with none for each new one.
 fn lopsided(grain: Grain, seed: u64) -> List<Survivor?> {
-  var scene = Scene(grain.spacing, 10, seed)
+  var busy = BusySheet(grain.spacing, 10, seed)
   for _ in 0..60 {
-    scene.tick(spot => if spot.x > 2 * grain.spacing { 1.0 } else { 0.0 })
+    busy.tick(spot => if spot.x > 2 * grain.spacing { 1.0 } else { 0.0 })
   }
 
-  scene.growth.outlines()[scene.number].points.map(point => {
-    scene.start.get(point.id - scene.first_id).map(was => Survivor { was, now: point.spot })
+  busy.growth.outlines()[busy.number].points.map(point => {
+    busy.start.get(point.id - busy.first_id).map(was => Survivor { was, now: point.spot })
   })
 }
 

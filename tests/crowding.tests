@@ -56,11 +56,11 @@ test "a long edge doesn't shake when hundreds of points push it" {
   for _ in 0..10 { expect drift(edit growth, 1) < 3.0 }
 }
 
-test "a full pen's lines keep a quarter of the spacing from its walls" {
+test "a full dish's lines keep a quarter of the spacing from its walls" {
   set_time_limit(120s)
-  pen = square(-550, -550, 1100)
+  dish = square(-550, -550, 1100)
   var growth = planted([circle(20, 200.0)], Settings { ..usual, seed: each(u64(1), 2) })
-  growth.add_boundary(pen, true)
+  growth.add_boundary(dish, true)
   for _ in 0..800 { growth.tick(_ => 3.0) }
 
   points = growth.outlines()[0].points

@@ -6,26 +6,26 @@ import ../core/figures { Grain, circle, distance_to_side, furthest_from, spot_ne
 import ../core/plain { sides, spots, square }
 import ./helpers/drawings { polygon_of }
 
-// Some loops, and the lines that they began on.
-type Scene { growth: Growth, spacing: F64, starts: List<List<Spot>> = [] }
+// Watches how far some loops go from the lines that they began on.
+type Watch { growth: Growth, spacing: F64, starts: List<List<Spot>> = [] }
 
-fn Scene.new(spacing: i32 = 110, seed: u64 = 1) -> Scene {
-  Scene { growth: Growth(Settings { spacing, seed }), spacing: F64(spacing) }
+fn Watch.new(spacing: i32 = 110, seed: u64 = 1) -> Watch {
+  Watch { growth: Growth(Settings { spacing, seed }), spacing: F64(spacing) }
 }
 
-fn Scene.add(edit self, start: [Spot]) {
+fn Watch.add(edit self, start: [Spot]) {
   number = @growth.add_loop(start)
   @starts.push(polygon_of(@growth, number))
 }
 
 // How many spacings a loop is from its starting line, or its starting points from the loop.
-fn Scene.moved(self, number: Size) -> F64 {
+fn Watch.moved(self, number: Size) -> F64 {
   (start, now) = (@starts[number], polygon_of(@growth, number))
   max(furthest_from(start, now), furthest_from(now, start)) / @spacing
 }
 
 // Runs some ticks at a rate of zero, and checks every loop after each `stride` of them.
-fn Scene.expect_to_stay(edit self, ticks: Int, stride: Int = 1) {
+fn Watch.expect_to_stay(edit self, ticks: Int, stride: Int = 1) {
   for _ in 0..ticks by stride {
     for _ in 0..stride { @growth.tick(_ => 0.0) }
     for number in 0..@starts.size { expect @moved(number) <= 5.0 }
@@ -42,24 +42,24 @@ fn gap_between(a: [Spot], b: [Spot]) -> F64 {
 
 test "a thin loop doesn't travel by itself" {
   set_time_limit(120s)
-  var scene = Scene(seed: u64(each(1..=5)))
-  scene.add(
+  var watch = Watch(seed: u64(each(1..=5)))
+  watch.add(
     each(
       spots([(-690, 0), (-400, 20), (190, 50), (600, 40), (-20, 70), (-650, 30), (80, 60)]),
       spots([(-180, 40), (240, 40), (-560, -50), (-80, 20), (-480, -10)]),
     )
   )
 
-  scene.expect_to_stay(8000)
+  watch.expect_to_stay(8000)
 }
 
 test "two thin loops get clear of each other, and don't travel" {
   set_time_limit(120s)
-  var scene = Scene(seed: u64(each(1..=5)))
-  scene.add(spots([(1100, 10), (-1450, 60), (-1410, 30)]))
-  scene.add(spots([(-1440, 90), (-820, 70), (-1030, 80), (620, 90)]))
-  scene.expect_to_stay(8000)
-  expect gap_between(polygon_of(scene.growth, 0), polygon_of(scene.growth, 1)) > 110.0
+  var watch = Watch(seed: u64(each(1..=5)))
+  watch.add(spots([(1100, 10), (-1450, 60), (-1410, 30)]))
+  watch.add(spots([(-1440, 90), (-820, 70), (-1030, 80), (620, 90)]))
+  watch.expect_to_stay(8000)
+  expect gap_between(polygon_of(watch.growth, 0), polygon_of(watch.growth, 1)) > 110.0
 }
 
 test "a loop gets clear of a boundary that's beside it or inside it, and doesn't travel" {
@@ -72,11 +72,11 @@ test "a loop gets clear of a boundary that's beside it or inside it, and doesn't
     (spots([(-370, -450), (-50, 70)]), spots([(240, 30), (-360, -490), (-1350, 470)])),
   )
 
-  var scene = Scene(seed: u64(each(1..=5)))
-  scene.growth.add_boundary(wall, false)
-  scene.add(start)
-  scene.expect_to_stay(8000)
-  expect gap_between(polygon_of(scene.growth, 0), wall) > 55.0
+  var watch = Watch(seed: u64(each(1..=5)))
+  watch.growth.add_boundary(wall, false)
+  watch.add(start)
+  watch.expect_to_stay(8000)
+  expect gap_between(polygon_of(watch.growth, 0), wall) > 55.0
 }
 
 // An arc of a circle, out along one radius and back along a smaller one.
@@ -89,11 +89,11 @@ fn letter_c(radius: F64, thickness: F64, degrees: F64, edges: Size) -> List<Spot
 
 test "a thin letter C thickens, and doesn't uncurl" {
   set_time_limit(120s)
-  var scene = Scene(seed: u64(each(1..=5)))
-  scene.add(letter_c(1200.0, 20.0, 300.0, 15))
-  scene.expect_to_stay(8000)
+  var watch = Watch(seed: u64(each(1..=5)))
+  watch.add(letter_c(1200.0, 20.0, 300.0, 15))
+  watch.expect_to_stay(8000)
 
-  letter = polygon_of(scene.growth, 0)
+  letter = polygon_of(watch.growth, 0)
   expect furthest_from(letter[16..], [letter[8]]) > 80.0
 }
 
@@ -110,28 +110,28 @@ test "any thin loops stay within five spacings, with a boundary or without" (
   set_time_limit(120s)
   var rng = random.new(seed)
   for _ in 0..10 {
-    var scene = Scene(grain.spacing, seed)
+    var watch = Watch(grain.spacing, seed)
     if rng.chance(0.5) {
-      scene.growth.add_boundary(sliver(2, scene.spacing, edit rng), false)
+      watch.growth.add_boundary(sliver(2, watch.spacing, edit rng), false)
     }
 
     count = rng.between(1, 3)
     for _ in 0..100 {
-      scene.add(sliver(rng.between(3, 7), scene.spacing, edit rng)) catch _ { continue }
-      if scene.starts.size == count { break }
+      watch.add(sliver(rng.between(3, 7), watch.spacing, edit rng)) catch _ { continue }
+      if watch.starts.size == count { break }
     }
 
-    scene.expect_to_stay(2000, stride: 50)
+    watch.expect_to_stay(2000, stride: 50)
   }
 }
 
 test "any thin letter C stays within five spacings" (grain: Grain, seed: u64) {
   set_time_limit(120s)
-  var rng = random.new(seed), scene = Scene(grain.spacing, seed)
-  radius = scene.spacing * (5.0 + 15.0 * rng.float())
-  thickness = max(2.0, scene.spacing * (0.1 + 0.6 * rng.float()))
-  scene.add(letter_c(radius, thickness, 240.0 + 100.0 * rng.float(), rng.between(8, 20)))
-  scene.expect_to_stay(8000, stride: 200)
+  var rng = random.new(seed), watch = Watch(grain.spacing, seed)
+  radius = watch.spacing * (5.0 + 15.0 * rng.float())
+  thickness = max(2.0, watch.spacing * (0.1 + 0.6 * rng.float()))
+  watch.add(letter_c(radius, thickness, 240.0 + 100.0 * rng.float(), rng.between(8, 20)))
+  watch.expect_to_stay(8000, stride: 200)
 }
 
 // The outer bars can't get clear without passing the limit. Where they're finely drawn, points that
@@ -142,56 +142,56 @@ test "a tight stack of bars stays within five spacings, though it needs more roo
   seed: u64,
 ) {
   set_time_limit(120s)
-  var rng = random.new(seed), scene = Scene(grain.spacing, seed)
+  var rng = random.new(seed), watch = Watch(grain.spacing, seed)
   width = i32(rng.between(2 * grain.spacing, 4 * grain.spacing))
   gap = max(1, grain.spacing / i32(rng.between(4, 7)))
-  step = scene.spacing * if is_fine { 0.13 } else { 9.0 }
+  step = watch.spacing * if is_fine { 0.13 } else { 9.0 }
   for bar in 0..i32(rng.between(8, 12)) {
     (top, bottom) = (2 * bar * gap, (2 * bar + 1) * gap)
-    scene.add(traced(spots([(0, top), (width, top), (width, bottom), (0, bottom)]), () => step))
+    watch.add(traced(spots([(0, top), (width, top), (width, bottom), (0, bottom)]), () => step))
   }
 
-  scene.expect_to_stay(300, stride: 50)
+  watch.expect_to_stay(300, stride: 50)
 }
 
 // It would have to turn by nearly ten spacings to get right clear of the wall.
-fn triangle_around_a_wall() -> Scene {
-  var scene = Scene()
-  scene.growth.add_boundary(spots([(-370, -450), (-50, 70)]), false)
-  scene.add(spots([(240, 30), (-360, -490), (-1350, 470)]))
-  scene
+fn triangle_around_a_wall() -> Watch {
+  var watch = Watch()
+  watch.growth.add_boundary(spots([(-370, -450), (-50, 70)]), false)
+  watch.add(spots([(240, 30), (-360, -490), (-1350, 470)]))
+  watch
 }
 
 test "growth elsewhere doesn't let a cramped loop travel" {
   set_time_limit(120s)
-  var scene = triangle_around_a_wall()
-  scene.growth.add_boundary(square(5000, 0, 500), true)
-  scene.add(square(5200, 200, 100))
+  var watch = triangle_around_a_wall()
+  watch.growth.add_boundary(square(5000, 0, 500), true)
+  watch.add(square(5200, 200, 100))
   for _ in 0..2000 {
-    scene.growth.tick(spot => if spot.x > 5000 { 1.5 } else { 0.0 })
+    watch.growth.tick(spot => if spot.x > 5000 { 1.5 } else { 0.0 })
   }
 
-  expect scene.moved(0) <= 5.0 and polygon_of(scene.growth, 1).size > 20
+  expect watch.moved(0) <= 5.0 and polygon_of(watch.growth, 1).size > 20
 }
 
 // The coral is in a corridor, and only touches the nearer of the two squares that block it.
 test "growth pushes still loops as far as it needs" {
   set_time_limit(120s)
-  var scene = Scene()
-  scene.growth.add_boundary(spots([(9000, -400), (-400, -400), (-400, 400), (9000, 400)]), false)
-  scene.add(circle(12, 200.0))
-  for x in [i32(400), 1100] { scene.add(square(x, -280, 560)) }
+  var watch = Watch()
+  watch.growth.add_boundary(spots([(9000, -400), (-400, -400), (-400, 400), (9000, 400)]), false)
+  watch.add(circle(12, 200.0))
+  for x in [i32(400), 1100] { watch.add(square(x, -280, 560)) }
   for _ in 0..1500 {
-    front = polygon_of(scene.growth, 1).min_by(spot => spot.x) else panic("a loop has spots")
-    scene.growth.tick(spot => if spot.x < front.x - 10 { 3.0 } else { 0.0 })
+    front = polygon_of(watch.growth, 1).min_by(spot => spot.x) else panic("a loop has spots")
+    watch.growth.tick(spot => if spot.x < front.x - 10 { 3.0 } else { 0.0 })
   }
 
-  expect scene.moved(1) > 7.0 and scene.moved(2) > 7.0
+  expect watch.moved(1) > 7.0 and watch.moved(2) > 7.0
 }
 
 test "a cramped loop that was once asked to grow a little doesn't travel either" {
   set_time_limit(120s)
-  var scene = triangle_around_a_wall()
-  scene.growth.tick(_ => 0.01)
-  scene.expect_to_stay(8000, stride: 100)
+  var watch = triangle_around_a_wall()
+  watch.growth.tick(_ => 0.01)
+  watch.expect_to_stay(8000, stride: 100)
 }
