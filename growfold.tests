@@ -1,12 +1,12 @@
 import math { tau }
 import ./core/figures {
-  Grain, circle, distance, distance_to_side, expect_same_shape, furthest_from, letter_f, perimeter,
-  roomy_loop, star, traced, turns,
+  Grain, Shape, Shapes, circle, distance, expect_same_shape, furthest_from, letter_f, perimeter,
+  roomy_loop, shape_spots, star, traced, turns,
 }
 import ./core/plain { spots, square }
+import ./tests/helpers/checked_tick { tick_and_check }
 import ./tests/helpers/drawings {
-  expect_to_keep_pace, grown, length_of, planted, points_of, polygon_of, polygons_of, small,
-  spots_of, usual,
+  expect_to_keep_pace, grown, length_of, planted, points_of, polygon_of, polygons_of, small, usual,
 }
 
 test "loops come back as they were given, with ids in order" {
@@ -73,12 +73,6 @@ test "only a closed boundary has a wall from its last spot to its first" {
   expect growth.add_boundary(around_a_corner, false) succeeds
 }
 
-// With so few spots, generated shapes often touch.
-type Near = i32 where 0 <= it <= 7
-type Shape = List<(Near, Near)> where it.size <= 6
-
-fn shape_spots(shape: Shape) -> List<Spot> { shape.map(((x, y)) => Spot { x, y }) }
-
 test "a loop is accepted exactly when it meets nothing" (fence: Shape, shapes: List<Shape>) {
   var growth = Growth(small), drawn = List<List<Spot>>()
   if fence.size >= 2 {
@@ -126,157 +120,6 @@ test "a loop that's left alone keeps its size" {
   }
 }
 
-// Runs one tick, and checks it against the rules by plain means. `fences` are closed boundaries.
-fn tick_and_check(edit growth: Growth, fences: [List<Spot>], rate_at: fn(Spot) -> F64) {
-  before = growth.outlines()
-  was = polygons_of(growth)
-  var asked = List<Spot>(), fertile = Set<Spot>()
-  growth.tick(spot => {
-    rate = rate_at(spot)
-    asked.push(spot)
-    if rate > 0.0 { fertile.add(spot) }
-    rate
-  })
-
-  check_questions(growth, asked)
-  now = polygons_of(growth)
-  expect now.size == was.size
-  for number, outline in growth.outlines() {
-    expect plain.is_simple(now[number])
-    expect plain.has_positive_area(now[number]) == plain.has_positive_area(was[number])
-    for other in 0..now.size + fences.size {
-      if other == number { continue }
-      (old_line, line) = ((was + fences)[other], (now + fences)[other])
-      expect plain.are_apart(now[number], line)
-      expect plain.surrounds(now[number], line[0]) == plain.surrounds(was[number], old_line[0])
-      expect plain.surrounds(line, now[number][0]) == plain.surrounds(old_line, was[number][0])
-    }
-
-    old_ids = before[number].points.map(point => point.id)
-    ids = outline.points.map(point => point.id)
-    expect ids.filter(id => old_ids.has(id)) == old_ids.filter(id => ids.has(id))
-    expect outline.points.all(point => old_ids.has(point.id) or fertile.has(point.spot))
-    check_ages_and_parents(growth, before[number], outline)
-  }
-}
-
-// The rate is asked once for each edge, about a spot on it, give or take the rounding to the grid.
-// Those are the edges that the tick ends with, but for its new points.
-fn check_questions(growth: Growth, asked: [Spot]) {
-  edges = growth.outlines().flat_map(outline => {
-    plain.sides(outline.points.filter(point => point.age > 0).map(point => point.spot))
-  })
-
-  expect asked.size == edges.size
-  for at, edge in edges { expect distance_to_side(asked[at], edge) < 0.71 }
-}
-
-fn check_ages_and_parents(growth: Growth, before: Outline, now: Outline) {
-  old_ages = Map.of(before.points, point => (point.id, point.age))
-  for at, point in now.points {
-    if old_ages.get(point.id) is some(age) {
-      expect point.age == age + 1
-      continue
-    }
-
-    parents = Parents {
-      before: now.points[at - 1].id,
-      after: now.points[(at + 1) % now.points.size].id,
-    }
-
-    expect point.age == 0
-    expect growth.ancestry(point.id)?.parents == parents
-    expect growth.ancestry(point.id)?.born == growth.tick_count()
-
-    lineage = [point.id, parents.before, parents.after].filter_map(id => growth.ancestry(id))
-    expect lineage[0].founder == lineage[1].founder
-    expect lineage[0].generation == 1 + max(lineage[1].generation, lineage[2].generation)
-  }
-}
-
-test "nested loops fill a dish around an island and a post, and keep every rule" {
-  set_time_limit(120s)
-  fences = [square(0, 0, 150), square(100, 100, 10), spots([(60, 100), (60, 100)])]
-  starts = [square(10, 10, 60), square(30, 30, 15), square(90, 20, 20).reversed()]
-  var growth = planted(starts, small, fences)
-  for _ in 0..200 { tick_and_check(edit growth, fences, _ => 4.0) }
-  expect points_of(growth).size > 100
-}
-
-type Spacing = i32 where 4 <= it <= 12
-type Shapes = List<Shape> where it.size <= 8
-
-test "cramped shapes and wild rates keep every rule" (
-  shapes: Shapes,
-  spacing: Spacing,
-  rates: [F64; 3],
-  seed: u64,
-) {
-  var growth = Growth(Settings { spacing, seed })
-  growth.add_boundary(square(-1, -1, 18), true)
-  for at, shape in shapes {
-    (dx, dy) = (i32(at % 2 * 8), i32(at / 2 % 2 * 8))
-    _ = growth.add_loop(shape.map(((x, y)) => Spot { x: x + dx, y: y + dy })) catch _ { continue }
-  }
-
-  for _ in 0..20 {
-    tick_and_check(edit growth, [square(-1, -1, 18)], spot => rates[Int(spot.x).floor_mod(3)])
-  }
-}
-
-type Shift = i32 where 0 <= it <= 12
-type Call = draw(Shape, Shift, Shift) | fence(Shape, Shift, Shift) | run
-type Calls = List<Call> where it.size <= 24
-
-fn shifted(shape: Shape, dx: Shift, dy: Shift) -> List<Spot> {
-  shape.map(((x, y)) => Spot { x: x + 2 * dx, y: y + 2 * dy })
-}
-
-// The twin is only given the calls that were accepted.
-test "calls in any order keep every rule, and refused ones leave no trace" (
-  calls: Calls,
-  seed: u64,
-) {
-  settings = Settings { spacing: 6, seed, ticks_per_ring: 2 }
-  var growth = planted([square(10, 10, 12)], settings)
-  var twin = planted([square(10, 10, 12)], settings), fences = List<List<Spot>>()
-  for call in calls + [Call.run] {
-    match call {
-      :draw(shape, dx, dy) => {
-        number = growth.add_loop(shifted(shape, dx, dy)) catch _ { continue }
-        expect twin.add_loop(shifted(shape, dx, dy)) == number
-      }
-      :fence(shape, dx, dy) => {
-        growth.add_boundary(shifted(shape, dx, dy), true) catch _ { continue }
-        twin.add_boundary(shifted(shape, dx, dy), true)
-        fences.push(shifted(shape, dx, dy))
-      }
-      :run => for _ in 0..5 {
-        tick_and_check(edit growth, fences, _ => 5.0)
-        twin.tick(_ => 5.0)
-      }
-    }
-  }
-
-  expect growth.outlines() == twin.outlines() and growth.rings() == twin.rings()
-}
-
-test "loops at the corners of the grid keep every rule, at any spacing" {
-  (low, high) = (i32.min_value(), i32.max_value())
-  var growth = Growth(Settings { spacing: each(4, 20, high) })
-  _ = growth.add_loop(spots([(low, low), (high, low), (high, high), (low, high)]))
-  _ = growth.add_loop(square(low + 1, low + 1, 9))
-  _ = growth.add_loop(square(high - 10, high - 10, 9))
-  for _ in 0..5 { tick_and_check(edit growth, [], _ => F64.infinity()) }
-}
-
-test "nothing grows at a rate that isn't above zero" {
-  rate = each(0.0, -0.0, -1.0, -F64.infinity(), 0.0 / 0.0)
-  var growth = planted([square(0, 0, 500)], small)
-  for _ in 0..50 { growth.tick(_ => rate) }
-  expect points_of(growth).size == 4
-}
-
 test "a long edge finds a small patch of growth that's far from its middle" {
   var growth = planted([square(0, 0, 1000)], small)
   for _ in 0..100 {
@@ -314,88 +157,6 @@ test "a full dish settles down, with room between its lines" {
       expect a.minus(polygon[j]).length() > 10.0
     }
   }
-}
-
-test "of two points that are squeezed together, the younger is removed" {
-  start = spots([(0, 0), (1000, 0), (1001, 0), (2000, 0), (1000, 2000), (0, 1)])
-  var growth = planted([start], Settings { spacing: 400 })
-  tick_and_check(edit growth, [], _ => 0.0)
-  expect growth.outlines()[0].points.map(point => Int(point.id)) == [0, 1, 3, 4]
-}
-
-test "a starting point is removed if it's under an eighth of the spacing, or 2, from an older one" {
-  (spacing, limit) = each((i32(400), i32(50)), (8, 2))
-  gap = each(limit - 1, limit)
-  var growth = planted([spots([(0, 0), (gap, 0), (4000, 0), (0, 4000)])], Settings { spacing })
-  growth.tick(_ => 0.0)
-  expect points_of(growth).size == if gap < limit { 3 } else { 4 }
-}
-
-test "a starting edge splits at any rate if it's over half the spacing, and over 4" {
-  (spacing, limit) = each((i32(400), i32(200)), (4, 4))
-  side = each(limit - 1, limit + 1)
-  var growth = planted([square(0, 0, side)], Settings { spacing })
-  growth.tick(_ => 1e-9)
-  expect points_of(growth).size == if side > limit { 8 } else { 4 }
-}
-
-test "a point's ancestry leads back to a starting edge" {
-  var growth = planted([square(0, 0, 1000)], small)
-
-  // The first tick only splits the bottom edge, and the second splits both of its halves.
-  for _ in 0..2 {
-    growth.tick(spot => if spot.y > 990 and 5 < spot.x < 995 { 1.0 } else { 0.0 })
-  }
-
-  expect growth.outlines()[0].points.map(point => (Int(point.id), Int(point.age)))
-    == [(0, 2), (1, 2), (2, 2), (5, 0), (4, 1), (6, 0), (3, 2)]
-  expect growth.ancestry(3) == Ancestry { born: 0, parents: none, generation: 0, founder: 3 }
-  expect growth.ancestry(6)
-    == Ancestry { born: 2, parents: Parents { before: 4, after: 3 }, generation: 2, founder: 2 }
-  expect growth.ancestry(each(-1, 7, Int.max_value())) is none
-}
-
-test "a loop that's added later starts at age 0, and a removed point keeps its ancestry" {
-  var growth = Growth(Settings { spacing: 400 })
-  for _ in 0..3 { growth.tick(_ => 1.0) }
-  _ = growth.add_loop(spots([(0, 0), (1, 0), (2000, 0), (1000, 2000)]))
-  expect growth.outlines()[0].points.all(point => point.age == 0)
-
-  growth.tick(_ => 0.0)
-  expect points_of(growth).size == 3
-  expect growth.ancestry(1) == Ancestry { born: 3, parents: none, generation: 0, founder: 1 }
-}
-
-test "rings show the outlines just as they were" {
-  ticks_per_ring = each(u32(1), 7, 41)
-  var growth = Growth(Settings { ..small, ticks_per_ring }), expected = List<Ring>()
-  _ = growth.add_loop(square(0, 0, 40))
-  for tick in 1..=40 {
-    if tick == 20 { _ = growth.add_loop(square(500, 0, 40)) }
-    growth.tick(_ => 2.0)
-    if tick % ticks_per_ring == 0 { expected.push(Ring { tick, outlines: growth.outlines() }) }
-    expect growth.rings() == expected
-  }
-}
-
-test "a later boundary may cross a ring and another boundary, and the rings stay as they were" {
-  var growth = Growth(Settings { ..usual, ticks_per_ring: 1 })
-  growth.add_boundary(spots([(-1, -5000), (-1, 5000)]), false)
-  _ = growth.add_loop(square(0, 0, 1000))
-  for _ in 0..200 { growth.tick(_ => 0.0) }
-  rings = copy growth.rings()
-  expect spots_of(rings[0].outlines[0]) == spots([(10, 0), (1000, 0), (1000, 1000), (10, 1000)])
-  expect polygons_of(growth) == [square(137, 0, 1000)]
-
-  expect growth.add_boundary(spots([(-50, 500), (50, 500)]), false) succeeds
-  expect growth.rings() == rings
-}
-
-test "keeping rings doesn't change the drawing, and none are kept unless they're asked for" {
-  without = grown([square(0, 0, 40)], 30, 2.0, small)
-  with_rings = grown([square(0, 0, 40)], 30, 2.0, Settings { ..small, ticks_per_ring: 4 })
-  expect without.rings().is_empty()
-  expect with_rings.outlines() == without.outlines()
 }
 
 test "a loop that's much smaller than the spacing still grows" {
@@ -456,13 +217,6 @@ test "where part of a finely drawn circle grows, it gains points there" {
   points = lopsided_circle()
   expect points.size > 360
   expect points.all(point => point.id < 360 or point.spot.x > 500)
-}
-
-test "a circle has gained points by the time it has doubled, however finely it's drawn" {
-  start = circle(each(24, 100, 150, 250, 360, 450, 700, 2000))
-  var growth = planted([start])
-  while length_of(growth) < 2.0 * perimeter(start) { growth.tick(_ => 1.0) }
-  expect growth.outlines()[0].points.count(point => point.id >= start.size) > 100
 }
 
 // Runs one tick, and returns the furthest that a point has moved, before rounding and after it.

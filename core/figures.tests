@@ -14,6 +14,13 @@ pub table Grain | spacing: i32 {
   fine          | 5000
 }
 
+// With so few spots, generated shapes often touch.
+pub type Near = i32 where 0 <= it <= 7
+pub type Shape = List<(Near, Near)> where it.size <= 6
+pub type Shapes = List<Shape> where it.size <= 8
+
+pub fn shape_spots(shape: Shape) -> List<Spot> { shape.map(((x, y)) => Spot { x, y }) }
+
 pub fn spot_near(x: F64, y: F64) -> Spot {
   (near_x, near_y) = (x.round().to_int(), y.round().to_int())
   Spot { x: i32(near_x else panic("x is finite")), y: i32(near_y else panic("y is finite")) }

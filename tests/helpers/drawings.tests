@@ -4,6 +4,7 @@ import ../../growfold { Growth, Outline, Point, Settings, Spot }
 import ../../core/figures { perimeter }
 
 pub const usual = Settings { spacing: 110, seed: 1 }
+
 pub const small = Settings { spacing: 20 }
 
 // A drawing of these loops. `fences` are closed boundaries, which are added first.
