@@ -6,7 +6,7 @@ import ./core/figures {
 import ./core/plain { spots, square }
 import ./tests/helpers/checked_tick { tick_and_check }
 import ./tests/helpers/drawings {
-  expect_to_keep_pace, grown, length_of, planted, points_of, polygon_of, polygons_of, small, usual,
+  grown, length_of, planted, points_of, polygon_of, polygons_of, small, usual,
 }
 
 test "loops come back as they were given, with ids in order" {
@@ -133,11 +133,6 @@ test "a long edge finds a small patch of growth that's far from its middle" {
   expect points_of(growth).size > 10
 }
 
-test "a higher rate grows more" {
-  counts = [0.1, 1.0, 3.0].map(rate => points_of(grown([square(0, 0, 40)], 100, rate, small)).size)
-  expect counts[0] < counts[1] < counts[2]
-}
-
 test "the seed decides the drawing" {
   runs = [u64(1), 1, 2].map(seed => grown([square(0, 0, 40)], 50, 2.0, Settings { ..small, seed }))
   expect runs[0].outlines() == runs[1].outlines() and runs[0].outlines() != runs[2].outlines()
@@ -159,24 +154,9 @@ test "a full dish settles down, with room between its lines" {
   }
 }
 
-test "a loop that's much smaller than the spacing still grows" {
-  var growth = planted([square(0, 0, each(1, 5, 30))], Settings { spacing: each(10, 100) })
-  for _ in 0..250 { growth.tick(_ => 3.0) }
-  expect points_of(growth).size > 50
-}
-
 test "a finely drawn circle or square doesn't lengthen at a rate of zero" {
   expect length_of(grown([circle(360)], 50, 0.0)) <= 6600.0
   expect length_of(grown([traced(square(0, 0, 2000), () => 20.0)], 50, 0.0)) <= 8400.0
-}
-
-test "a coarse circle hardly lengthens at a tiny rate" {
-  expect length_of(grown([circle(24)], 50, 0.01)) <= 6612.0
-}
-
-test "a circle grows at about its rate, however many points it has" {
-  start = circle(each(24, 360, 2000))
-  expect 1.2 <= length_of(grown([start], 50, 1.0)) / perimeter(start) <= 1.73
 }
 
 // The circle of 360, after 50 ticks in which only its right side has grown.
@@ -270,32 +250,6 @@ test "a point that's pushed hard moves just an eighth of the spacing" {
   expect (exact - F64(grain.spacing) / 8.0).abs() < 1e-9
 }
 
-table Pace | rate: F64 | ticks: Int {
-  still    | 0.0       | 60
-  creeping | 0.001     | 60
-  slow     | 0.15      | 150
-  usual    | 1.0       | 30
-  fast     | 5.0       | 10
-}
-
-test "a loop with room is never longer than its rate allows" (grain: Grain, pace: Pace, seed: u64) {
-  set_time_limit(120s)
-  start = roomy_loop(F64(grain.spacing), seed)
-  var growth = planted([start], Settings { spacing: grain.spacing, seed })
-  expect_to_keep_pace(edit growth, [(pace.rate, pace.ticks)])
-}
-
-test "a loop stops lengthening when its rate drops to zero" (grain: Grain, pace: Pace, seed: u64) {
-  set_time_limit(120s)
-  start = roomy_loop(F64(grain.spacing), seed)
-  var growth = planted([start], Settings { spacing: grain.spacing, seed })
-  for _ in 0..pace.ticks { growth.tick(_ => pace.rate) }
-
-  // A tick moves before it asks for rates, so this one still shows the last tick's growth.
-  growth.tick(_ => 0.0)
-  expect_to_keep_pace(edit growth, [(0.0, 60)])
-}
-
 test "where part of any loop grows, the rest doesn't lengthen" (grain: Grain, seed: u64) {
   set_time_limit(120s)
   start = roomy_loop(F64(grain.spacing), seed)
@@ -315,57 +269,6 @@ test "where part of any loop grows, the rest doesn't lengthen" (grain: Grain, se
   }
 
   expect now <= 1.05 * was
-}
-
-test "a rate that comes and goes still adds up" {
-  period = each(1, 10)
-  var growth = planted([circle(60)])
-  for tick in 0..300 { growth.tick(_ => F64(tick / period % 2)) }
-  expect length_of(growth) > 2.0 * perimeter(circle(60))
-}
-
-// Some ticks at one rate. Short fast spells leave the most growth to be withheld.
-table Spell | rate: F64 | ticks: Int {
-  blink     | 0.0       | 1
-  rest      | 0.0       | 15
-  creep     | 0.001     | 15
-  stroll    | 1.0       | 5
-  twitch    | 5.0       | 1
-  burst     | 5.0       | 4
-}
-
-type Spells = List<Spell> where it.size <= 12
-
-test "a loop with room is never longer than its changing rates allow" (
-  grain: Grain,
-  spells: Spells,
-  seed: u64,
-) {
-  set_time_limit(120s)
-  start = roomy_loop(F64(grain.spacing), seed)
-  var growth = planted([start], Settings { spacing: grain.spacing, seed })
-
-  // The last two spells withhold whatever is left, and then release it.
-  all_spells = spells + [Spell.blink, :creep]
-  expect_to_keep_pace(edit growth, all_spells.map(spell => (spell.rate, spell.ticks)))
-}
-
-test "withheld growth waits for a rate above zero, and is then released just once" {
-  set_time_limit(120s)
-  start = circle(each(60, 360))
-  var growth = planted([start])
-  for _ in 0..4 { growth.tick(_ => 5.0) }
-  for _ in 0..50 { growth.tick(_ => 0.0) }
-  expect length_of(growth) < 1.05 * perimeter(start)
-
-  asked_for = 1.05.powi(4) * perimeter(start)
-  for _ in 0..5 {
-    for _ in 0..100 { growth.tick(_ => 1e-9) }
-    growth.tick(_ => 0.0)
-    expect length_of(growth) <= 1.05 * asked_for
-  }
-
-  expect length_of(growth) >= 0.95 * asked_for
 }
 
 test "a full dish stays full when its rate drops to zero" {

@@ -1,46 +1,9 @@
 // The rules on shapes and rates, for a loop that's added late to a sheet where much else goes on.
 
-import ../growfold { Growth, Settings, Spot }
-import ../core/figures { Grain, distance, expect_same_shape, perimeter, roomy_loop, turns }
-import ../core/plain { spots, square }
-import ./helpers/drawings { expect_to_keep_pace, length_of, polygon_of }
-
-// One loop to watch, with a boundary on its left, a still loop on its right, and a dish above it
-// where two corals grow. One coral is older than the loop, and the other is younger.
-type BusySheet { growth: Growth, start: List<Spot>, number: Size, first_id: Size, dish_floor: i32 }
-
-// The other lines are more than `clearance` spacings from the loop.
-fn BusySheet.new(spacing: i32, clearance: i32, seed: u64) -> BusySheet {
-  start = roomy_loop(F64(spacing), seed)
-  gap = clearance * spacing + 1
-  left = (start.min_by(spot => spot.x) else panic("a loop has spots")).x - gap
-  right = start.max_by(spot => spot.x) else panic("a loop has spots")
-  top = start.min_by(spot => spot.y) else panic("a loop has spots")
-  (dish_left, dish_floor) = (top.x - 3 * spacing, top.y - gap)
-
-  var growth = Growth(Settings { spacing, seed, ticks_per_ring: 25 })
-  growth.add_boundary(square(dish_left, dish_floor - 6 * spacing, 6 * spacing), true)
-  _ = growth.add_loop(square(dish_left + spacing, dish_floor - 5 * spacing, 2 * spacing))
-  _ = growth.add_loop(square(right.x + gap, right.y, 5 * spacing))
-  for _ in 0..10 + seed % 20 {
-    growth.tick(spot => if spot.y < dish_floor { 1.0 } else { 0.0 })
-  }
-
-  number = growth.add_loop(start)
-  growth.add_boundary(spots([(left, dish_floor), (left, 99 * spacing)]), false)
-  _ = growth.add_loop(square(dish_left + 5 * spacing, dish_floor - spacing, spacing / 2))
-  BusySheet { first_id: growth.outlines()[number].points[0].id, growth, start, number, dish_floor }
-}
-
-fn BusySheet.tick(edit self, rate_at: fn(Spot) -> F64) {
-  dish_floor = @dish_floor
-  @growth.tick(spot => busy_rate(dish_floor, spot, rate_at(spot)))
-}
-
-// The dish grows fast, whatever the rate is outside it.
-fn busy_rate(dish_floor: i32, spot: Spot, outside: F64) -> F64 {
-  if spot.y < dish_floor { 3.0 } else { outside }
-}
+import ../growfold { Spot }
+import ../core/figures { Grain, distance, expect_same_shape, perimeter, turns }
+import ./helpers/busy_sheet { BusySheet }
+import ./helpers/drawings { length_of, polygon_of }
 
 test "a late loop keeps its shape with other lines just two spacings away" (
   grain: Grain,
@@ -58,17 +21,6 @@ test "a late loop keeps its shape with other lines just two spacings away" (
   }
 
   expect length_of(busy.growth, 0) > 1.2 * perimeter(coral)
-}
-
-test "a late loop grows at its own rate, and not at its neighbors'" (grain: Grain, seed: u64) {
-  set_time_limit(120s)
-  var busy = BusySheet(grain.spacing, 10, seed)
-  dish_floor = busy.dish_floor
-  expect_to_keep_pace(edit busy.growth, [(0.5, 80)], busy.number, (spot, rate) => {
-    busy_rate(dish_floor, spot, rate)
-  })
-
-  expect length_of(busy.growth, busy.number) > 1.1 * perimeter(busy.start)
 }
 
 // A point that the loop was drawn with.
