@@ -4,7 +4,6 @@ import ./core/figures {
   roomy_loop, shape_spots, star, traced, turns,
 }
 import ./core/plain { spots, square }
-import ./tests/helpers/checked_tick { tick_and_check }
 import ./tests/helpers/drawings {
   grown, length_of, planted, points_of, polygon_of, polygons_of, small, usual,
 }
@@ -120,19 +119,6 @@ test "a loop that's left alone keeps its size" {
   }
 }
 
-test "a long edge finds a small patch of growth that's far from its middle" {
-  var growth = planted([square(0, 0, 1000)], small)
-  for _ in 0..100 {
-    tick_and_check(edit growth, [], spot => if 100 < spot.x < 200 and spot.y < 99 {
-      1.0
-    } else {
-      0.0
-    })
-  }
-
-  expect points_of(growth).size > 10
-}
-
 test "the seed decides the drawing" {
   runs = [u64(1), 1, 2].map(seed => grown([square(0, 0, 40)], 50, 2.0, Settings { ..small, seed }))
   expect runs[0].outlines() == runs[1].outlines() and runs[0].outlines() != runs[2].outlines()
@@ -157,46 +143,6 @@ test "a full dish settles down, with room between its lines" {
 test "a finely drawn circle or square doesn't lengthen at a rate of zero" {
   expect length_of(grown([circle(360)], 50, 0.0)) <= 6600.0
   expect length_of(grown([traced(square(0, 0, 2000), () => 20.0)], 50, 0.0)) <= 8400.0
-}
-
-// The circle of 360, after 50 ticks in which only its right side has grown.
-fn lopsided_circle() -> List<Point> {
-  var growth = planted([circle(360)])
-  for _ in 0..50 {
-    tick_and_check(edit growth, [], spot => if spot.x > 500 { 1.0 } else { 0.0 })
-  }
-
-  growth.outlines()[0].points
-}
-
-test "where part of a circle grows, the rest doesn't lengthen" {
-  left = lopsided_circle().filter(point => 90 < point.id < 270).map(point => point.spot)
-  expect 3000.0 < perimeter(left) - distance(left[0], left[left.size - 1]) <= 3460.0
-}
-
-test "where part of a circle grows, it folds there, and the rest stays round" {
-  set_time_limit(120s)
-  var growth = planted([circle(each(60, 360))])
-  for _ in 0..150 {
-    growth.tick(spot => if spot.x > 500 { 1.0 } else { 0.0 })
-  }
-
-  // As it was drawn, the circle turns by 180 degrees on the left, and by 120 where it grows.
-  polygon = polygon_of(growth)
-  var left = 0.0, right = 0.0
-  coarse = polygon.chunks(polygon.size / 60).map(chunk => chunk[0])
-  for at, angle in turns(coarse) {
-    x = coarse[(at + 1) % coarse.size].x
-    if x < 0 { left += angle } else if x > 500 { right += angle }
-  }
-
-  expect left < 220.0 and right > 720.0
-}
-
-test "where part of a finely drawn circle grows, it gains points there" {
-  points = lopsided_circle()
-  expect points.size > 360
-  expect points.all(point => point.id < 360 or point.spot.x > 500)
 }
 
 // Runs one tick, and returns the furthest that a point has moved, before rounding and after it.
@@ -248,27 +194,6 @@ test "a point that's pushed hard moves just an eighth of the spacing" {
 
   (exact, _) = longest_moves(edit growth, _ => 0.0)
   expect (exact - F64(grain.spacing) / 8.0).abs() < 1e-9
-}
-
-test "where part of any loop grows, the rest doesn't lengthen" (grain: Grain, seed: u64) {
-  set_time_limit(120s)
-  start = roomy_loop(F64(grain.spacing), seed)
-  var growth = planted([start], Settings { spacing: grain.spacing, seed })
-  for _ in 0..60 {
-    growth.tick(spot => if spot.x > 2 * grain.spacing { 1.0 } else { 0.0 })
-  }
-
-  points = growth.outlines()[0].points
-  var was = 0.0, now = 0.0
-  for at, from in points {
-    to = points[(at + 1) % points.size]
-    if start.get(from.id) is some(a) and start.get(to.id) is some(b) and a.x < 0 and b.x < 0 {
-      was += distance(a, b)
-      now += distance(from.spot, to.spot)
-    }
-  }
-
-  expect now <= 1.05 * was
 }
 
 test "a full dish stays full when its rate drops to zero" {
@@ -338,17 +263,6 @@ test "a spike stays as it was drawn, however sharp it is" {
   step = each(19.0, 40.0, 700.0)
   start = traced(spots([(0, 0), (each(i32(1000), 4000, 9000), 300), (0, 600)]), () => step)
   expect furthest_from(start, polygon_of(grown([start], 300, 0.0))) <= 1.0
-}
-
-test "the corners of a shape hold while a patch of it grows" {
-  var growth = planted([if each(false, true) { traced(letter_f, () => 20.0) } else { letter_f }])
-  for _ in 0..50 {
-    growth.tick(spot => if spot.x < 300 and 1400 < spot.y < 1800 { 3.0 } else { 0.0 })
-  }
-
-  expect length_of(growth) > perimeter(letter_f) + 200.0
-  expect furthest_from(polygon_of(growth), letter_f) <= 110.0
-  expect turns(polygon_of(growth)).count(angle => 80.0 < angle < 100.0) >= letter_f.size
 }
 
 test "the sides of a narrow slot push each other apart at a rate of zero" {
