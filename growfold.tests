@@ -1,8 +1,5 @@
 import math { tau }
-import ./core/figures {
-  Grain, Shape, Shapes, circle, distance, expect_same_shape, furthest_from, letter_f, perimeter,
-  roomy_loop, shape_spots, star, traced, turns,
-}
+import ./core/figures { Grain, Shape, Shapes, distance, perimeter, shape_spots, traced, turns }
 import ./core/plain { spots, square }
 import ./tests/helpers/drawings {
   grown, length_of, planted, points_of, polygon_of, polygons_of, small, usual,
@@ -111,14 +108,6 @@ test "a boundary pushes a loop away" {
   expect polygon_of(growth).all(spot => spot.x >= 18)
 }
 
-test "a loop that's left alone keeps its size" {
-  var growth = planted([square(0, 0, 1000)], small)
-  for _ in 0..200 { growth.tick(_ => 0.0) }
-  for at, corner in square(0, 0, 1000) {
-    expect Vector.at(polygon_of(growth)[at]).minus(Vector.at(corner)).length() < 10.0
-  }
-}
-
 test "the seed decides the drawing" {
   runs = [u64(1), 1, 2].map(seed => grown([square(0, 0, 40)], 50, 2.0, Settings { ..small, seed }))
   expect runs[0].outlines() == runs[1].outlines() and runs[0].outlines() != runs[2].outlines()
@@ -138,11 +127,6 @@ test "a full dish settles down, with room between its lines" {
       expect a.minus(polygon[j]).length() > 10.0
     }
   }
-}
-
-test "a finely drawn circle or square doesn't lengthen at a rate of zero" {
-  expect length_of(grown([circle(360)], 50, 0.0)) <= 6600.0
-  expect length_of(grown([traced(square(0, 0, 2000), () => 20.0)], 50, 0.0)) <= 8400.0
 }
 
 // Runs one tick, and returns the furthest that a point has moved, before rounding and after it.
@@ -214,67 +198,9 @@ test "a coral folds smoothly at the advised rates, even from a square" {
   expect angles.sum() / F64(angles.size) < 22.0 and angles.all(angle => angle < 80.0)
 }
 
-fn expect_to_keep_its_shape(start: [Spot]) {
-  var growth = planted([start])
-  for tick in 1..=2000 {
-    growth.tick(_ => 0.0)
-    if tick is 50 | 200 | 2000 { expect_same_shape(start, polygon_of(growth), usual.spacing) }
-  }
-}
-
-test "a circle keeps its shape at a rate of zero" {
-  set_time_limit(120s)
-  expect_to_keep_its_shape(circle(each(60, 120, 360, 2000)))
-}
-
-test "a finely drawn square keeps its shape at a rate of zero" {
-  set_time_limit(120s)
-  expect_to_keep_its_shape(traced(square(0, 0, 2000), () => 20.0))
-}
-
-test "a star keeps its shape at a rate of zero" { expect_to_keep_its_shape(star) }
-
-test "a letter keeps its shape at a rate of zero, however it's drawn" {
-  set_time_limit(120s)
-  letter = if each(false, true) { traced(letter_f, () => 20.0) } else { letter_f }
-  expect_to_keep_its_shape(if each(false, true) { letter.reversed() } else { letter })
-}
-
-// The nudge is a tick of almost no growth. It shows up a shape that's only balanced until something
-// touches it.
-test "any loop with room keeps its shape, anywhere on the grid" (
-  grain: Grain,
-  is_far_out: Bool,
-  is_nudged: Bool,
-  seed: u64,
-) {
-  set_time_limit(120s)
-  shift: i32 = if is_far_out { 2_000_000_000 } else { 0 }
-  start =
-    roomy_loop(F64(grain.spacing), seed).map(spot => Spot { x: spot.x + shift, y: spot.y - shift })
-  var growth = planted([start], Settings { spacing: grain.spacing, seed })
-  if is_nudged { growth.tick(_ => 0.01) }
-  for _ in 0..500 { growth.tick(_ => 0.0) }
-  expect_same_shape(start, polygon_of(growth), grain.spacing)
-}
-
-test "a spike stays as it was drawn, however sharp it is" {
-  set_time_limit(120s)
-  step = each(19.0, 40.0, 700.0)
-  start = traced(spots([(0, 0), (each(i32(1000), 4000, 9000), 300), (0, 600)]), () => step)
-  expect furthest_from(start, polygon_of(grown([start], 300, 0.0))) <= 1.0
-}
-
 test "the sides of a narrow slot push each other apart at a rate of zero" {
   slot = spots([(2000, 980), (500, 980), (500, 1020), (2000, 1020), (2000, 2000), (0, 2000)])
   corners = spots([(0, 0), (2000, 0)]) + slot
   opened = polygon_of(grown([traced(corners, () => 40.0)], 200, 0.0))
   expect opened.all(spot => spot.x < 1000 or (spot.y - 1000).abs() > 50)
-}
-
-test "a spike isn't taken for a slot where the grid makes its sides uneven" {
-  start = traced(spots([(0, 0), (each(i32(130), 170), 37), (-5, 24)]), () => 6.6)
-  var growth = planted([start], Settings { spacing: 4 })
-  for _ in 0..300 { growth.tick(_ => 0.0) }
-  expect polygon_of(growth) == start
 }

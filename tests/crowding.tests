@@ -1,35 +1,10 @@
 // How lines that are too close push each other, whether they're drawn finely or by their corners.
 
 import random
-import ../growfold { Growth, Settings, Spot }
-import ../core/figures { Grain, circle, distance, furthest_from, traced }
+import ../growfold { Settings }
+import ../core/figures { Grain, circle, furthest_from, traced }
 import ../core/plain { spots, square }
-import ./helpers/drawings { planted, points_of, polygon_of, polygons_of, usual }
-
-// Runs some ticks at a rate of zero, and returns how far the point that moved most has got.
-fn drift(edit growth: Growth, ticks: Int) -> F64 {
-  was = Map.of(points_of(growth), point => (point.id, point.spot))
-  for _ in 0..ticks { growth.tick(_ => 0.0) }
-
-  var furthest = 0.0
-  for point in points_of(growth) {
-    start = was.get(point.id) else panic("no point is born at a rate of zero")
-    furthest = max(furthest, distance(start, point.spot))
-  }
-
-  furthest
-}
-
-test "a thin letter stays where it was drawn at a rate of zero" {
-  letter_l = spots([(0, 0), (60, 0), (60, 660), (480, 660), (480, 720), (0, 720)])
-  var growth = planted([letter_l])
-  expect drift(edit growth, 2000) < 110.0
-}
-
-test "a letter with a hole stays where it was drawn at a rate of zero" {
-  var growth = planted([square(0, 0, 720), spots([(60, 60), (660, 360), (60, 660)])])
-  expect drift(edit growth, 2000) < 110.0
-}
+import ./helpers/drawings { drift, planted, polygon_of, polygons_of, usual }
 
 test "a coral pushes away a square that's drawn by its corners" {
   var growth = planted([square(-4400, -2000, 4000), circle(20, 200.0)])
@@ -66,41 +41,6 @@ test "a full dish's lines keep a quarter of the spacing from its walls" {
   points = growth.outlines()[0].points
   expect points.size > 200
   expect points.all(point => max(point.spot.x.abs(), point.spot.y.abs()) < 550 - 110 / 4)
-}
-
-// Up to three loops within a few spacings of each other, which may be thin or lie in one another.
-// Most are drawn by their corners, so that a corner faces the middle of a long side.
-fn cramped(spacing: i32, seed: u64) -> Growth {
-  var rng = random.new(seed), growth = Growth(Settings { spacing, seed })
-  unit = max(1, rng.between(spacing / 3, spacing))
-  count = rng.between(1, 3)
-  for _ in 0..30 {
-    corners = List.filled_by(rng.between(3, 7), _ => Spot {
-      x: i32(unit * rng.below(8)),
-      y: i32(unit * rng.below(8)),
-    })
-
-    start = if rng.chance(0.2) {
-      traced(corners, () => F64(spacing) * (0.5 + rng.float()))
-    } else {
-      corners
-    }
-
-    number = growth.add_loop(start) catch _ { continue }
-    if number + 1 == count { break }
-  }
-
-  growth
-}
-
-// Making room takes a move of up to about two spacings.
-test "loops that aren't growing make room for each other, and go no further" (
-  grain: Grain,
-  seed: u64,
-) {
-  set_time_limit(120s)
-  var growth = cramped(grain.spacing, seed)
-  expect drift(edit growth, 1000) <= 3.0 * F64(grain.spacing)
 }
 
 type Crowder = boundary | open_boundary | other_loop

@@ -1,10 +1,148 @@
-// How far a cramped loop may move when it's never asked to grow.
+// Loops that aren't asked to grow. The first tests are of those with room, which keep their shape.
+// The rest are of cramped ones, which may only move so far.
 
 import random
 import ../growfold { Growth, Settings, Spot }
-import ../core/figures { Grain, circle, distance_to_side, furthest_from, spot_near, traced }
+import ../core/figures {
+  Grain, circle, distance, distance_to_side, expect_same_shape, furthest_from, letter_f, perimeter,
+  roomy_loop, spot_near, star, traced,
+}
 import ../core/plain { sides, spots, square }
-import ./helpers/drawings { polygon_of }
+import ./helpers/busy_sheet { BusySheet }
+import ./helpers/drawings { drift, grown, length_of, planted, polygon_of, small, usual }
+
+test "a loop that's left alone keeps its size" {
+  var growth = planted([square(0, 0, 1000)], small)
+  for _ in 0..200 { growth.tick(_ => 0.0) }
+  for at, corner in square(0, 0, 1000) { expect distance(polygon_of(growth)[at], corner) < 10.0 }
+}
+
+test "a finely drawn circle or square doesn't lengthen at a rate of zero" {
+  expect length_of(grown([circle(360)], 50, 0.0)) <= 6600.0
+  expect length_of(grown([traced(square(0, 0, 2000), () => 20.0)], 50, 0.0)) <= 8400.0
+}
+
+fn expect_to_keep_its_shape(start: [Spot]) {
+  var growth = planted([start])
+  for tick in 1..=2000 {
+    growth.tick(_ => 0.0)
+    if tick is 50 | 200 | 2000 { expect_same_shape(start, polygon_of(growth), usual.spacing) }
+  }
+}
+
+test "a circle keeps its shape at a rate of zero" {
+  set_time_limit(120s)
+  expect_to_keep_its_shape(circle(each(60, 120, 360, 2000)))
+}
+
+test "a finely drawn square keeps its shape at a rate of zero" {
+  set_time_limit(120s)
+  expect_to_keep_its_shape(traced(square(0, 0, 2000), () => 20.0))
+}
+
+test "a star keeps its shape at a rate of zero" { expect_to_keep_its_shape(star) }
+
+test "a letter keeps its shape at a rate of zero, however it's drawn" {
+  set_time_limit(120s)
+  letter = if each(false, true) { traced(letter_f, () => 20.0) } else { letter_f }
+  expect_to_keep_its_shape(if each(false, true) { letter.reversed() } else { letter })
+}
+
+// The nudge is a tick of almost no growth. It shows up a shape that's only balanced until something
+// touches it.
+test "any loop with room keeps its shape, anywhere on the grid" (
+  grain: Grain,
+  is_far_out: Bool,
+  is_nudged: Bool,
+  seed: u64,
+) {
+  set_time_limit(120s)
+  shift: i32 = if is_far_out { 2_000_000_000 } else { 0 }
+  start =
+    roomy_loop(F64(grain.spacing), seed).map(spot => Spot { x: spot.x + shift, y: spot.y - shift })
+  var growth = planted([start], Settings { spacing: grain.spacing, seed })
+  if is_nudged { growth.tick(_ => 0.01) }
+  for _ in 0..500 { growth.tick(_ => 0.0) }
+  expect_same_shape(start, polygon_of(growth), grain.spacing)
+}
+
+test "a spike stays as it was drawn, however sharp it is" {
+  set_time_limit(120s)
+  step = each(19.0, 40.0, 700.0)
+  start = traced(spots([(0, 0), (each(i32(1000), 4000, 9000), 300), (0, 600)]), () => step)
+  expect furthest_from(start, polygon_of(grown([start], 300, 0.0))) <= 1.0
+}
+
+test "a spike isn't taken for a slot where the grid makes its sides uneven" {
+  start = traced(spots([(0, 0), (each(i32(130), 170), 37), (-5, 24)]), () => 6.6)
+  var growth = planted([start], Settings { spacing: 4 })
+  for _ in 0..300 { growth.tick(_ => 0.0) }
+  expect polygon_of(growth) == start
+}
+
+test "a late loop keeps its shape with other lines just two spacings away" (
+  grain: Grain,
+  seed: u64,
+) {
+  set_time_limit(120s)
+  var busy = BusySheet(grain.spacing, 2, seed)
+  (coral, neighbor) = (polygon_of(busy.growth, 0), polygon_of(busy.growth, 1))
+  for tick in 1..=200 {
+    busy.tick(_ => 0.0)
+    if tick is 1 | 20 | 200 {
+      expect_same_shape(busy.start, polygon_of(busy.growth, busy.number), grain.spacing)
+      expect_same_shape(neighbor, polygon_of(busy.growth, 1), grain.spacing)
+    }
+  }
+
+  expect length_of(busy.growth, 0) > 1.2 * perimeter(coral)
+}
+
+test "a thin letter stays where it was drawn at a rate of zero" {
+  letter_l = spots([(0, 0), (60, 0), (60, 660), (480, 660), (480, 720), (0, 720)])
+  var growth = planted([letter_l])
+  expect drift(edit growth, 2000) < 110.0
+}
+
+test "a letter with a hole stays where it was drawn at a rate of zero" {
+  var growth = planted([square(0, 0, 720), spots([(60, 60), (660, 360), (60, 660)])])
+  expect drift(edit growth, 2000) < 110.0
+}
+
+// Up to three loops within a few spacings of each other, which may be thin or lie in one another.
+// Most are drawn by their corners, so that a corner faces the middle of a long side.
+fn cramped(spacing: i32, seed: u64) -> Growth {
+  var rng = random.new(seed), growth = Growth(Settings { spacing, seed })
+  unit = max(1, rng.between(spacing / 3, spacing))
+  count = rng.between(1, 3)
+  for _ in 0..30 {
+    corners = List.filled_by(rng.between(3, 7), _ => Spot {
+      x: i32(unit * rng.below(8)),
+      y: i32(unit * rng.below(8)),
+    })
+
+    start = if rng.chance(0.2) {
+      traced(corners, () => F64(spacing) * (0.5 + rng.float()))
+    } else {
+      corners
+    }
+
+    number = growth.add_loop(start) catch _ { continue }
+    if number + 1 == count { break }
+  }
+
+  growth
+}
+
+// Making room takes a move of up to about two spacings.
+test "loops that aren't growing make room for each other, and go no further" (
+  grain: Grain,
+  seed: u64,
+) {
+  set_time_limit(120s)
+  var growth = cramped(grain.spacing, seed)
+  expect drift(edit growth, 1000) <= 3.0 * F64(grain.spacing)
+}
 
 // Watches how far some loops go from the lines that they began on.
 type Watch { growth: Growth, spacing: F64, starts: List<List<Spot>> = [] }

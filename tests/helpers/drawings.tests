@@ -1,7 +1,7 @@
 // Starts drawings for the tests, and reads them back.
 
 import ../../growfold { Growth, Outline, Point, Settings, Spot }
-import ../../core/figures { perimeter }
+import ../../core/figures { distance, perimeter }
 
 pub const usual = Settings { spacing: 110, seed: 1 }
 
@@ -41,6 +41,20 @@ pub fn length_of(growth: Growth, number: Size = 0) -> F64 { perimeter(polygon_of
 // The points of every loop.
 pub fn points_of(growth: Growth) -> List<Point> {
   growth.outlines().flat_map(outline => outline.points)
+}
+
+// Runs some ticks at a rate of zero, and returns how far the point that moved most has got.
+pub fn drift(edit growth: Growth, ticks: Int) -> F64 {
+  was = Map.of(points_of(growth), point => (point.id, point.spot))
+  for _ in 0..ticks { growth.tick(_ => 0.0) }
+
+  var furthest = 0.0
+  for point in points_of(growth) {
+    start = was.get(point.id) else panic("no point is born at a rate of zero")
+    furthest = max(furthest, distance(start, point.spot))
+  }
+
+  furthest
 }
 
 // Runs each rate for its number of ticks, and checks after every tick that a loop is no longer than
