@@ -1,9 +1,10 @@
+// Starting a drawing, and the limit on a point's step, whose tests need a Growth's private fields.
+// Every other subject has a file in tests/.
+
 import math { tau }
-import ./core/figures { Grain, Shape, Shapes, distance, perimeter, shape_spots, traced, turns }
+import ./core/figures { Grain, Shape, Shapes, distance, shape_spots }
 import ./core/plain { spots, square }
-import ./tests/helpers/drawings {
-  grown, length_of, planted, points_of, polygon_of, polygons_of, small, usual,
-}
+import ./tests/helpers/drawings { planted, points_of, polygons_of, small, usual }
 
 test "loops come back as they were given, with ids in order" {
   var growth = Growth(small)
@@ -93,42 +94,6 @@ test "a spacing that the grid can't draw is refused" {
   expect Growth(Settings { spacing: each(4, i32.max_value()) }) succeeds
 }
 
-test "crowded loops push each other apart" {
-  var growth = planted([square(0, 0, 30), square(31, 0, 30)], small)
-  for _ in 0..200 { growth.tick(_ => 0.0) }
-
-  polygons = polygons_of(growth)
-  expect polygons[0].all(left => polygons[1].all(right => right.x - left.x >= 18))
-}
-
-test "a boundary pushes a loop away" {
-  var growth = planted([square(1, 0, 30)], small)
-  growth.add_boundary(spots([(0, -1000), (0, 1000)]), false)
-  for _ in 0..200 { growth.tick(_ => 0.0) }
-  expect polygon_of(growth).all(spot => spot.x >= 18)
-}
-
-test "the seed decides the drawing" {
-  runs = [u64(1), 1, 2].map(seed => grown([square(0, 0, 40)], 50, 2.0, Settings { ..small, seed }))
-  expect runs[0].outlines() == runs[1].outlines() and runs[0].outlines() != runs[2].outlines()
-}
-
-test "a full dish settles down, with room between its lines" {
-  set_time_limit(120s)
-  var growth = planted([square(0, 0, 40)], small, [square(-50, -50, 140)])
-  for _ in 0..600 { growth.tick(_ => 3.0) }
-  full = points_of(growth).size
-  for _ in 0..600 { growth.tick(_ => 3.0) }
-  expect full > 80 and points_of(growth).size < full * 11 / 10
-
-  polygon = polygon_of(growth).map(spot => Vector.at(spot))
-  for i, a in polygon {
-    for j in i + 5..min(polygon.size, i + polygon.size - 4) {
-      expect a.minus(polygon[j]).length() > 10.0
-    }
-  }
-}
-
 // Runs one tick, and returns the furthest that a point has moved, before rounding and after it.
 fn longest_moves(edit growth: Growth, rate_at: fn(Spot) -> F64) -> (F64, F64) {
   before = copy growth
@@ -178,29 +143,4 @@ test "a point that's pushed hard moves just an eighth of the spacing" {
 
   (exact, _) = longest_moves(edit growth, _ => 0.0)
   expect (exact - F64(grain.spacing) / 8.0).abs() < 1e-9
-}
-
-test "a full dish stays full when its rate drops to zero" {
-  var growth = planted([square(0, 0, 40)], small)
-  growth.add_boundary(square(-50, -50, 140), true)
-  for _ in 0..600 { growth.tick(_ => 3.0) }
-  full = length_of(growth)
-  for _ in 0..200 { growth.tick(_ => 0.0) }
-  expect 0.95 < length_of(growth) / full < 1.05
-}
-
-test "a coral folds smoothly at the advised rates, even from a square" {
-  set_time_limit(120s)
-  (rate, ticks) = each((0.5, 700), (3.0, 200))
-  coral = polygon_of(grown([square(0, 0, 600)], ticks, rate))
-  angles = turns(coral)
-  expect perimeter(coral) > 15_000.0
-  expect angles.sum() / F64(angles.size) < 22.0 and angles.all(angle => angle < 80.0)
-}
-
-test "the sides of a narrow slot push each other apart at a rate of zero" {
-  slot = spots([(2000, 980), (500, 980), (500, 1020), (2000, 1020), (2000, 2000), (0, 2000)])
-  corners = spots([(0, 0), (2000, 0)]) + slot
-  opened = polygon_of(grown([traced(corners, () => 40.0)], 200, 0.0))
-  expect opened.all(spot => spot.x < 1000 or (spot.y - 1000).abs() > 50)
 }

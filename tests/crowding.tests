@@ -4,7 +4,29 @@ import random
 import ../growfold { Settings }
 import ../core/figures { Grain, circle, furthest_from, traced }
 import ../core/plain { spots, square }
-import ./helpers/drawings { drift, planted, polygon_of, polygons_of, usual }
+import ./helpers/drawings { drift, grown, planted, polygon_of, polygons_of, small }
+
+test "crowded loops push each other apart" {
+  var growth = planted([square(0, 0, 30), square(31, 0, 30)], small)
+  for _ in 0..200 { growth.tick(_ => 0.0) }
+
+  polygons = polygons_of(growth)
+  expect polygons[0].all(left => polygons[1].all(right => right.x - left.x >= 18))
+}
+
+test "a boundary pushes a loop away" {
+  var growth = planted([square(1, 0, 30)], small)
+  growth.add_boundary(spots([(0, -1000), (0, 1000)]), false)
+  for _ in 0..200 { growth.tick(_ => 0.0) }
+  expect polygon_of(growth).all(spot => spot.x >= 18)
+}
+
+test "the sides of a narrow slot push each other apart at a rate of zero" {
+  slot = spots([(2000, 980), (500, 980), (500, 1020), (2000, 1020), (2000, 2000), (0, 2000)])
+  corners = spots([(0, 0), (2000, 0)]) + slot
+  opened = polygon_of(grown([traced(corners, () => 40.0)], 200, 0.0))
+  expect opened.all(spot => spot.x < 1000 or (spot.y - 1000).abs() > 50)
+}
 
 test "a coral pushes away a square that's drawn by its corners" {
   var growth = planted([square(-4400, -2000, 4000), circle(20, 200.0)])
@@ -29,18 +51,6 @@ test "a long edge doesn't shake when hundreds of points push it" {
   for y in [i32(-420), 4020] { growth.add_boundary(spots([(-1000, y), (5000, y)]), false) }
   for _ in 0..200 { growth.tick(_ => 0.0) }
   for _ in 0..10 { expect drift(edit growth, 1) < 3.0 }
-}
-
-test "a full dish's lines keep a quarter of the spacing from its walls" {
-  set_time_limit(120s)
-  dish = square(-550, -550, 1100)
-  var growth = planted([circle(20, 200.0)], Settings { ..usual, seed: each(u64(1), 2) })
-  growth.add_boundary(dish, true)
-  for _ in 0..800 { growth.tick(_ => 3.0) }
-
-  points = growth.outlines()[0].points
-  expect points.size > 200
-  expect points.all(point => max(point.spot.x.abs(), point.spot.y.abs()) < 550 - 110 / 4)
 }
 
 type Crowder = boundary | open_boundary | other_loop

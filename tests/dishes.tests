@@ -1,10 +1,11 @@
-// A circle in a round dish has to fold until the dish is full.
+// A loop in a dish folds until the dish is full, and then settles.
 
 import math { pi }
 import random
 import ../growfold { Growth, Settings, Spot }
 import ../core/figures { Grain, circle, distance, spot_near }
-import ./helpers/drawings { length_of, planted, polygon_of, usual }
+import ../core/plain { square }
+import ./helpers/drawings { length_of, planted, points_of, polygon_of, small, usual }
 
 fn length_after(edit growth: Growth, ticks: Int, rate: F64) -> F64 {
   for _ in 0..ticks { growth.tick(_ => rate) }
@@ -108,4 +109,41 @@ test "any circle fills a round dish of four spacings or more, and settles" (
   _ = length_after(edit growth, 800, rate)
   settled = mean_length(edit growth, 200, rate)
   expect mean_length(edit growth, 200, rate) < 1.03 * settled
+}
+
+test "a full dish settles down, with room between its lines" {
+  set_time_limit(120s)
+  var growth = planted([square(0, 0, 40)], small, [square(-50, -50, 140)])
+  for _ in 0..600 { growth.tick(_ => 3.0) }
+  full = points_of(growth).size
+  for _ in 0..600 { growth.tick(_ => 3.0) }
+  expect full > 80 and points_of(growth).size < full * 11 / 10
+
+  polygon = polygon_of(growth)
+  for i, a in polygon {
+    for j in i + 5..min(polygon.size, i + polygon.size - 4) {
+      expect distance(a, polygon[j]) > 10.0
+    }
+  }
+}
+
+test "a full dish stays full when its rate drops to zero" {
+  var growth = planted([square(0, 0, 40)], small)
+  growth.add_boundary(square(-50, -50, 140), true)
+  for _ in 0..600 { growth.tick(_ => 3.0) }
+  full = length_of(growth)
+  for _ in 0..200 { growth.tick(_ => 0.0) }
+  expect 0.95 < length_of(growth) / full < 1.05
+}
+
+test "a full dish's lines keep a quarter of the spacing from its walls" {
+  set_time_limit(120s)
+  dish = square(-550, -550, 1100)
+  var growth = planted([circle(20, 200.0)], Settings { ..usual, seed: each(u64(1), 2) })
+  growth.add_boundary(dish, true)
+  for _ in 0..800 { growth.tick(_ => 3.0) }
+
+  points = growth.outlines()[0].points
+  expect points.size > 200
+  expect points.all(point => max(point.spot.x.abs(), point.spot.y.abs()) < 550 - 110 / 4)
 }
