@@ -1,6 +1,6 @@
 // Grows one coral until it has filled a dish, and checks that it's smooth and that it then settles.
 // The seed is the argument, or else 1.
-#include "measure.h"
+#include "helpers.h"
 
 // Whether the line turns by at most this much at over half of its points.
 static bool has_median_turn_within(growfold_Growth *growth, double degrees) {
@@ -17,8 +17,8 @@ static bool has_median_turn_within(growfold_Growth *growth, double degrees) {
 }
 
 int main(int argc, char **argv) {
-  growfold_Growth growth = plant((Round){90, 3000, 0}, (Round){24, 300, 0}, argc > 1 ? atoi(argv[1]) : 1);
-  length_after(&growth, 1200, 1.5);
+  growfold_Growth growth = seedling(argc > 1 ? atoi(argv[1]) : 1, 0);
+  grow(&growth, 1200, 1.5);
   EXPECT(has_median_turn_within(&growth, 12));
 
   double full = length_after(&growth, 1800, 1.5);

@@ -1,21 +1,5 @@
 // Tests the built library from C, including at the size of a full plot.
-#include <stdio.h>
-#include <stdlib.h>
-#include <time.h>
-#include "growfold.h"
-
-#define EXPECT(condition) \
-  ((condition) ? (void)0 : (fprintf(stderr, "line %d: expected %s\n", __LINE__, #condition), exit(1)))
-
-typedef growfold_Spot Spot;
-typedef struct { Spot from, to; } Edge;
-
-static growfold_Growth new_growth(int32_t spacing, uint32_t ticks_per_ring) {
-  growfold_Settings settings = {.spacing = spacing, .seed = 7, .ticks_per_ring = ticks_per_ring};
-  growfold_GrowthOrBadSettings made = growfold_Growth_new(&settings);
-  EXPECT(made.kind == growfold_GrowthOrBadSettings_ok);
-  return made.ok;
-}
+#include "helpers.h"
 
 static growfold_IntOrRefusal add_square(growfold_Growth *growth, int32_t x, int32_t y, int32_t size) {
   Spot spots[] = {{x, y}, {x + size, y}, {x + size, y + size}, {x, y + size}};
@@ -27,7 +11,7 @@ static double right_of_line(void *line_x, const Spot *spot) { return spot->x > *
 static void test_refusals(void) {
   EXPECT(growfold_Growth_new(&(growfold_Settings){0}).kind == growfold_GrowthOrBadSettings_failed);
 
-  growfold_Growth growth = new_growth(20, 0);
+  growfold_Growth growth = new_growth((growfold_Settings){.spacing = 20, .seed = 7});
   growfold_IntOrRefusal added = growfold_Growth_add_loop(&growth, (growfold_SpotSlice){NULL, 0});
   EXPECT(added.kind == growfold_IntOrRefusal_failed && added.failed == growfold_Refusal_too_few_points);
   added = add_square(&growth, 0, 0, 10);
@@ -39,7 +23,7 @@ static void test_refusals(void) {
 }
 
 static void test_rate_ages_and_rings(void) {
-  growfold_Growth growth = new_growth(20, 25);
+  growfold_Growth growth = new_growth((growfold_Settings){.spacing = 20, .seed = 7, .ticks_per_ring = 25});
   EXPECT(add_square(&growth, -50, -50, 100).kind == growfold_IntOrRefusal_ok);
   int line_x = 10, births = 0;
   for (int tick = 1; tick <= 100; tick++) {
@@ -94,7 +78,7 @@ static void expect_untangled(Edge *edges, size_t count) {
 // Fills an A3 sheet, in steps of 0.025 mm, with folds that are 2 mm wide.
 static void test_full_sheet(void) {
   enum { WIDTH = 16800, HEIGHT = 11880, TICKS = 200 };
-  growfold_Growth growth = new_growth(80, 0);
+  growfold_Growth growth = new_growth((growfold_Settings){.spacing = 80, .seed = 7});
   Spot page[] = {{0, 0}, {WIDTH, 0}, {WIDTH, HEIGHT}, {0, HEIGHT}};
   EXPECT(growfold_Growth_add_boundary(&growth, (growfold_SpotSlice){page, 4}, true).kind == growfold_NothingOrRefusal_ok);
   for (int x = 200; x < WIDTH - 400; x += 700) {
@@ -104,7 +88,7 @@ static void test_full_sheet(void) {
   int line_x = -1;
   clock_t start = clock();
   for (int tick = 0; tick < TICKS; tick++) growfold_Growth_tick(&growth, right_of_line, &line_x);
-  double seconds = (double)(clock() - start) / CLOCKS_PER_SEC;
+  double seconds = seconds_since(start);
 
   growfold_OutlineList outlines = growfold_Growth_outlines(&growth);
   size_t count = 0;

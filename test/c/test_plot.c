@@ -1,17 +1,8 @@
 // Plots the 40 rings of a full-sized coral, and checks the plots against their rules and the clock.
-#include <math.h>
-#include <stdio.h>
-#include <stdlib.h>
-#include <time.h>
-#include "growfold.h"
+#include "helpers.h"
 
-#define EXPECT(condition) \
-  ((condition) ? (void)0 : (fprintf(stderr, "line %d: expected %s\n", __LINE__, #condition), exit(1)))
-
-enum { TICKS = 1200, TICKS_PER_RING = 30, LAYERS = TICKS / TICKS_PER_RING, GAP = 20, PENS = 4 };
-
-typedef growfold_Spot Spot;
-typedef struct { Spot from, to; } Edge;
+enum { SEED = 1, TICKS = 1200, TICKS_PER_RING = 30, LAYERS = TICKS / TICKS_PER_RING, GAP = 20, PENS = 4 };
+static const double rate = 1.5;
 
 // Each row lists the edges that come within GAP + 3 of its band of y.
 enum { LOWEST_Y = -3200, ROW_HEIGHT = 16, ROWS = 520 };
@@ -119,29 +110,6 @@ static void check_order(growfold_StrokeList plot) {
   }
 }
 
-static double steady_rate(void *context, const Spot *spot) {
-  (void)context, (void)spot;
-  return 1.5;
-}
-
-static growfold_SpotSlice circle(Spot *spots, size_t count, int radius) {
-  for (size_t i = 0; i < count; i++) {
-    double angle = 2 * M_PI * i / count;
-    spots[i] = (Spot){lround(radius * cos(angle)), lround(radius * sin(angle))};
-  }
-  return (growfold_SpotSlice){spots, count};
-}
-
-static growfold_Growth seedling(uint32_t ticks_per_ring) {
-  growfold_Settings settings = {.spacing = 110, .seed = 1, .ticks_per_ring = ticks_per_ring};
-  growfold_GrowthOrBadSettings made = growfold_Growth_new(&settings);
-  EXPECT(made.kind == growfold_GrowthOrBadSettings_ok);
-  Spot spots[90];
-  EXPECT(growfold_Growth_add_boundary(&made.ok, circle(spots, 90, 3000), true).kind == growfold_NothingOrRefusal_ok);
-  EXPECT(growfold_Growth_add_loop(&made.ok, circle(spots, 24, 300)).kind == growfold_IntOrRefusal_ok);
-  return made.ok;
-}
-
 static growfold_StrokeList plot_of(const growfold_Growth *growth, growfold_PlotSettings settings) {
   growfold_StrokeListOrBadPlot plot = growfold_Growth_plot(growth, &settings);
   EXPECT(plot.kind == growfold_StrokeListOrBadPlot_ok);
@@ -150,9 +118,9 @@ static growfold_StrokeList plot_of(const growfold_Growth *growth, growfold_PlotS
 
 // The last ring is of the last tick, so this compares the outlines too.
 static void check_that_asking_changes_nothing(growfold_RingSlice unasked) {
-  growfold_Growth growth = seedling(TICKS_PER_RING);
+  growfold_Growth growth = seedling(SEED, TICKS_PER_RING);
   for (int tick = 1; tick <= TICKS; tick++) {
-    growfold_Growth_tick(&growth, steady_rate, NULL);
+    grow(&growth, 1, rate);
     if (tick % 100 != 0) continue;
     growfold_StrokeList plot = plot_of(&growth, (growfold_PlotSettings){.gap = GAP, .pens = PENS});
     growfold_drop_StrokeList(&plot);
@@ -169,8 +137,6 @@ static void check_that_asking_changes_nothing(growfold_RingSlice unasked) {
   }
   growfold_drop_Growth(&growth);
 }
-
-static double seconds_since(clock_t start) { return (double)(clock() - start) / CLOCKS_PER_SEC; }
 
 // This is exact, since the dish is small.
 static bool is_within(Spot spot, Spot from, Spot to, int64_t tolerance) {
@@ -213,15 +179,15 @@ static void check_thinning(const growfold_Growth *growth, int64_t tolerance, siz
 }
 
 // Returns the seconds that it took.
-static double grow(growfold_Growth *growth) {
+static double timed_growth(growfold_Growth *growth) {
   clock_t start = clock();
-  for (int tick = 0; tick < TICKS; tick++) growfold_Growth_tick(growth, steady_rate, NULL);
+  grow(growth, TICKS, rate);
   return seconds_since(start);
 }
 
 static void check_thinning_without_rings(void) {
-  growfold_Growth growth = seedling(0);
-  double tick_seconds = grow(&growth);
+  growfold_Growth growth = seedling(SEED, 0);
+  double tick_seconds = timed_growth(&growth);
   check_thinning(&growth, 8, 2900, tick_seconds);
 
   // This is wider than the dish, so only the other folds hold a spot back.
@@ -230,8 +196,8 @@ static void check_thinning_without_rings(void) {
 }
 
 int main(void) {
-  growfold_Growth growth = seedling(TICKS_PER_RING);
-  double tick_seconds = grow(&growth);
+  growfold_Growth growth = seedling(SEED, TICKS_PER_RING);
+  double tick_seconds = timed_growth(&growth);
   growfold_RingSlice rings = growfold_Growth_rings(&growth);
   EXPECT(rings.size == LAYERS);
 
