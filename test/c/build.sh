@@ -1,8 +1,7 @@
-#!/bin/sh
 # Builds the library in a folder, and compiles each C file to a program of the same name there. The
 # scripts in test/ run side by side, so each needs a folder of its own.
 #
-#   test/c/build.sh FOLDER FILE.c...
+#   sh test/c/build.sh FOLDER FILE.c...
 set -eu
 
 folder=$1
