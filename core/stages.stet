@@ -92,7 +92,7 @@ fn Growth.grow(edit self, id: Size, spot: Spot, rate: F64) {
   @bodies[id].lengthen(length, rate)
 
   // A long edge forgets nothing, since its corner may be far from where it's growing.
-  if length <= @scale.grown_split_length { @bodies[id].forget(rate, @bodies[next], @rng.float()) }
+  if length <= @scale.forgetting_length { @bodies[id].forget(rate, @bodies[next], @rng.float()) }
   if not @is_ready_to_split(id) or not @loops.insert_after(id, spot) { return }
 
   added = @bodies[id].split(Vector.at(spot), @bodies[next])
@@ -108,7 +108,7 @@ fn Growth.is_ready_to_split(self, id: Size) -> Bool {
   }
 
   // A finely drawn line would have to grow several times over before any of its edges was long.
-  drawn_length = max(body.drawn.distance_to(@bodies[next].drawn), @scale.starting_prune_gap)
+  drawn_length = max(body.drawn.distance_to(@bodies[next].drawn), @scale.least_drawn_length)
   length > @scale.starting_split_length or body.rest_length > first_split_growth * drawn_length
 }
 
